@@ -1,0 +1,13 @@
+# Notes
+
+## Open questions
+- **Where should the two checkers disagree?** SPEC.md has the older one written here, and doesn't say what it gets wrong. It has no planted bugs. It knows a marker only as a number, and README.md lists the three things that this hides from it.
+- **Is this the magazine's notation?** SPEC.md gives none, so README.md defines one, for flat knitting in one size.
+- **Does `bo 3` use three stitches or four?** Three. The loop that a knitter would be left with counts as the first stitch of the next instruction. Some house styles count it the other way.
+
+## Rules that must always hold
+1. No stitch is lost or counted twice. Every stitch made is in exactly one place: on a needle, on a holder, worked into another stitch or finished off.
+2. An instruction that needs more stitches than are there stops the check at that instruction, and one that has enough is never said to be short.
+3. Turning the work reverses the order exactly, markers included, even in the middle of a row.
+4. Stitches come back from a holder in the order that they have in the fabric, with their markers.
+5. The check stops at the first count or marker on which the two checkers differ, and never passes a pattern on which they do.
