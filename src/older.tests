@@ -1,0 +1,99 @@
+// These tests call the real Python, in its sandbox.
+import ./pattern { Action, Run }
+
+fn instructions(text: Str) -> List<Instruction> {
+  var reader = Reader.open(text), all = List<Instruction>()
+  while reader.next() is some(instruction) { all.push(instruction) }
+  all
+}
+
+fn actions(text: Str) -> List<Action> { instructions(text).map(instruction => instruction.action) }
+
+test "stitches are read with how far they go" {
+  knit = Run { kind: :k, times: 1 }
+  expect actions(each("k5", "K 5", "k x 5", "k5."))[0]
+    == :work([Run { kind: :k, times: 5 }], :times(1))
+  expect actions("k2tog x3")[0] == :work([Run { kind: :k2tog, times: 3 }], :times(1))
+  expect actions("k to end")[0] == :work([knit], :before_end(0))
+  expect actions("k to last 3")[0] == :work([knit], :before_end(3))
+  expect actions("k to m")[0] == :work([knit], :before_marker(0))
+  expect actions("(k1, yo) to 2 before m")[0]
+    == :work([knit, Run { kind: :yo, times: 1 }], :before_marker(2))
+}
+
+test "the reader knows every kind of stitch" {
+  kind = each(pattern.Kind.all)
+  expect actions(kind.name)[0] == :work([Run { kind, times: 1 }], :times(1))
+}
+
+test "markers and holders are named, in either case" {
+  expect actions("pm Side, sm, rm, hold 4 on neck, hold to m on left-arm, rejoin NECK, turn") == [
+    :place_marker("side"),
+    :slip_marker,
+    :remove_marker,
+    :hold("neck", :times(4)),
+    :hold("left-arm", :before_marker(0)),
+    :rejoin("neck"),
+    :turn,
+  ]
+}
+
+test "a row ends by itself unless it ends with a turn" {
+  expect actions("turn, sm") == [:turn, :slip_marker, :end_row]
+  expect actions("(sm, turn) x 1") == [:slip_marker, :turn]
+  expect actions("(sm, turn) x 0") == [:end_row]
+}
+
+test "each instruction knows where it came from" {
+  read = instructions("\u{feff}# A yoke\r\n\r\nRow 1 (RS): (k  to m, sm) x 2  # twice\r\n")
+  expect read.map(instruction => instruction.text) == ["k to m", "sm", "k to m", "sm", "end of row"]
+  expect read[3]
+    == Instruction { line: 3, label: "Row 1 (RS)", text: "sm", repeat: 2, action: :slip_marker }
+}
+
+test "a slip of notation is refused, with its line" {
+  (row, reason) = each(
+    ("knit 5", `can't read "knit 5"`),
+    ("m12", `can't read "m12"`),
+    ("k-1", `can't read "k-1"`),
+    ("Row 1: k2: p2", `can't read "k2: p2"`),
+    ("k1,, p1", "an instruction is missing"),
+    ("Row 1:", "an instruction is missing"),
+    ("(k1, p1 x 2", "a bracket is never closed"),
+    ("k1, p1) x 2", "a bracket is closed but was never opened"),
+    ("((k1) x 2) x 2", "brackets can't go inside brackets"),
+    ("(k1, p1)", `can't tell how often to repeat "(k1, p1)"`),
+    (
+      "(sm) to end",
+      `"(sm) to end" has more than stitches in it, so it needs a number, as in "x 4"`,
+    ),
+    ("k4294967296", "4294967296 is too large a number"),
+  )
+  _ = Reader.open("co 5\n{row}") catch e {
+    expect e == Unreadable { line: 2, reason }
+    return
+  }
+
+  panic("it was read")
+}
+
+table Fragment | text: Str {
+  knit         | "k"
+  hold         | "hold "
+  on           | " on a"
+  to           | " to "
+  marker       | "m"
+  times        | " x"
+  number       | "2"
+  open         | "("
+  close        | ")"
+  comma        | ","
+  colon        | ":"
+  line_end     | "\n"
+}
+
+test "no text crashes the reader" (fragments: List<Fragment>, rest: Text) {
+  text = fragments.map(fragment => fragment.text).join("")
+  _ = Reader.open(text) catch _ {}
+  _ = Reader.open(text + rest) catch _ {}
+}

@@ -1,0 +1,1 @@
+"""The older pattern checker: a reader for the notation, and running counts."""

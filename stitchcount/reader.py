@@ -1,0 +1,150 @@
+"""Reads the pattern notation, which README.md describes."""
+import re
+from typing import NamedTuple
+
+LARGEST_NUMBER = 2**32 - 1
+
+NUMBER = r"([0-9]+)"
+NAME = r"(\w[\w-]*)"
+
+
+class NotationError(Exception):
+    def __init__(self, reason, line=None):
+        super().__init__(reason)
+        self.reason = reason
+        self.line = line
+
+
+class Instruction(NamedTuple):
+    text: str
+    verb: str  # work, hold, rejoin, pm, sm, rm, turn or end
+    name: str = ""  # a holder's or a marker's
+    motif: tuple = ()  # pairs such as ("k", 5)
+    reach: tuple = ("times", 1)  # or ("end", n) or ("marker", n), to stop n stitches before that
+
+
+class Phrase(NamedTuple):
+    """Instructions that are followed in order, some number of times."""
+
+    instructions: list
+    times: int = 1
+
+
+class Row(NamedTuple):
+    line: int
+    label: str
+    phrases: list
+
+
+def read(text):
+    """Returns a pattern's rows, or raises NotationError for the first that can't be read."""
+    rows = []
+    for number, line in enumerate(re.split(r"\r\n|\r|\n", text.removeprefix("\ufeff")), 1):
+        line = " ".join(line.partition("#")[0].split())
+        if not line:
+            continue
+        label, _, body = line.partition(":") if ":" in line else ("", "", line)
+        try:
+            rows.append(Row(number, label.strip(), _phrases(body.removesuffix("."))))
+        except NotationError as error:
+            raise NotationError(error.reason, number) from None
+    return rows
+
+
+def unroll(rows):
+    """Yields (row, repeat, instruction) in knitting order. `repeat` is None outside a repeat."""
+    for row in rows:
+        for phrase in row.phrases:
+            for repeat in range(1, phrase.times + 1):
+                for instruction in phrase.instructions:
+                    yield row, repeat if phrase.times > 1 else None, instruction
+
+
+def _phrases(body):
+    phrases = [phrase for phrase in map(_phrase, _split(body)) if phrase.times > 0]
+    if not phrases or phrases[-1].instructions[-1].verb != "turn":
+        phrases.append(Phrase([Instruction("end of row", "end")]))
+    return phrases
+
+
+def _split(text):
+    """Splits at the commas that are outside brackets."""
+    parts, start, depth = [], 0, 0
+    for at, char in enumerate(text):
+        depth += (char == "(") - (char == ")")
+        if depth > 1:
+            raise NotationError("brackets can't go inside brackets")
+        if depth < 0:
+            raise NotationError("a bracket is closed but was never opened")
+        if char == "," and depth == 0:
+            parts.append(text[start:at].strip())
+            start = at + 1
+    if depth:
+        raise NotationError("a bracket is never closed")
+    return parts + [text[start:].strip()]
+
+
+def _phrase(text):
+    found = _match(r"\((.*)\) ?(.*)", text)
+    if not found:
+        return Phrase([_instruction(text)])
+
+    parts, reach = _split(found[1]), _reach(found[2])
+    if not reach:
+        raise NotationError(f'can\'t tell how often to repeat "{text}"')
+    motif = tuple(map(_run, parts))
+    if all(motif):
+        return Phrase([Instruction(text, "work", motif=motif, reach=reach)])
+
+    instructions = [_instruction(part) for part in parts]
+    if reach[0] != "times":
+        raise NotationError(f'"{text}" has more than stitches in it, so it needs a number, as in "x 4"')
+    return Phrase(instructions, reach[1])
+
+
+def _instruction(text):
+    if not text:
+        raise NotationError("an instruction is missing")
+    if _match("sm|rm|turn", text):
+        return Instruction(text, text.lower())
+    if found := _match(f"(pm|rejoin) {NAME}", text):
+        return Instruction(text, found[1], found[2])
+    if found := _match(f"hold {NUMBER} on {NAME}", text):
+        return Instruction(text, "hold", found[2], reach=("times", _number(found[1])))
+    if (found := _match(f"hold (to .*) on {NAME}", text)) and (reach := _reach(found[1])):
+        return Instruction(text, "hold", found[2], reach=reach)
+    if run := _run(text):
+        return Instruction(text, "work", motif=(run,))
+    if (found := _match("(.*?) ((?:to |x).*)", text)) and (run := _run(found[1])) and (reach := _reach(found[2])):
+        return Instruction(text, "work", motif=(run,), reach=reach)
+    raise NotationError(f'can\'t read "{text}"')
+
+
+def _run(text):
+    # Only these take a bare number, so that a slip such as "m12" isn't read as m1 twice.
+    if found := _match(f"(co|k|p|sl|bo) ?{NUMBER}", text):
+        return found[1], _number(found[2])
+    if found := _match(f"(co|k|p|sl|bo|yo|m1|kfb|k2tog|p2tog|ssk|k3tog)(?: x ?{NUMBER})?", text):
+        return found[1], _number(found[2] or "1")
+    return None
+
+
+def _reach(text):
+    if found := _match(f"x ?{NUMBER}", text):
+        return "times", _number(found[1])
+    if found := _match(f"to (?:end|last {NUMBER})", text):
+        return "end", _number(found[1] or "0")
+    if found := _match(f"to (?:{NUMBER} before )?m", text):
+        return "marker", _number(found[1] or "0")
+    return None
+
+
+def _number(digits):
+    # The length comes first because int() refuses thousands of digits.
+    if len(digits) > len(str(LARGEST_NUMBER)) or int(digits) > LARGEST_NUMBER:
+        raise NotationError(f"{digits} is too large a number")
+    return int(digits)
+
+
+def _match(form, text):
+    return re.fullmatch(form, text.lower())
