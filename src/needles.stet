@@ -1,0 +1,110 @@
+// The knitting itself: every stitch that has been made, and the moves that hands can make with
+// them.
+import ./pattern { Kind }
+
+// Stitches are numbered in the order that they're made.
+pub data Stitch { number: Size, kind: Kind }
+
+pub type Item = stitch(Stitch) | marker(Text)
+
+// Each needle's items run from its knob to its tip.
+pub type Needles {
+  pub readonly left: List<Item> = [],
+  pub readonly right: List<Item> = [],
+  pub readonly made: Size = 0,
+  pub readonly worked: List<Worked> = [],
+  pub readonly finished: List<Size> = [],
+}
+  // Every stitch made is in exactly one place, and no other stitch is anywhere.
+  claim every number: Int { @places_of(number) == Int(0 <= number < @made) }
+  // A stitch is only worked into one that was really made.
+  claim every entry in @worked { entry.into < @made }
+
+// A kfb makes two stitches from one, and `into` is the first of them.
+pub data Worked { number: Size, into: Size }
+
+spec fn Needles.places_of(self, number: Int) -> Int {
+  copies(@left, number)
+    + copies(@right, number)
+    + @worked.count(entry => entry.number == number)
+    + @finished.count(finished => finished == number)
+}
+
+spec fn copies(items: [Item], number: Int) -> Int {
+  items.count(item => item is :stitch(stitch) and stitch.number == number)
+}
+
+pub fn stitch_count(items: [Item]) -> Size { items.count(item => item is :stitch(_)) }
+
+pub fn Needles.new() -> Needles { Needles {} }
+
+// What's on both needles, from the start of the row to its end.
+pub fn Needles.row(self) -> List<Item> { @right + @left.reversed() }
+
+pub fn Needles.turn(edit self) {
+  claim @row() == (old self).row().reversed()
+  claim identical(self, Needles { ..old self, left: old @right, right: old @left })
+
+  swap(edit @left, edit @right)
+}
+
+// Returns the marker at the left needle's tip.
+pub fn Needles.next_marker(self) -> Str? {
+  if @left.last() is some(:marker(name)) { name } else { none }
+}
+
+pub fn Needles.place_marker(edit self, name: Str) { @right.push(:marker(name)) }
+
+pub fn Needles.remove_marker(edit self) {
+  require @next_marker() is not none
+
+  _ = @left.pop()
+}
+
+// Moves the next stitch or marker to the right needle.
+pub fn Needles.slip(edit self) {
+  claim @row() == (old self).row()
+
+  item = @left.pop() else panic("there's nothing to slip")
+  @right.push(item)
+}
+
+pub fn Needles.slip_markers(edit self) {
+  while @next_marker() is not none { @slip() }
+}
+
+pub data MarkerInTheWay { marker: Text }
+
+// Works one stitch. Markers in front of it are slipped, but a decrease can't reach across one.
+pub fn Needles.work(edit self, kind: Kind) {
+  if kind.takes > 0 { @slip_markers() }
+  for item in reverse @left.last_items(kind.takes) {
+    if item is :marker(marker) { fail MarkerInTheWay { marker } }
+  }
+
+  if kind is :sl { @slip() } else { @make(kind) }
+}
+
+fn Needles.make(edit self, kind: Kind) {
+  into = @made
+  for _ in 0..kind.gives { @add_stitch(kind) }
+  for _ in 0..kind.takes {
+    @use_stitch(if kind.gives > 0 { into } else { none })
+  }
+}
+
+fn Needles.add_stitch(edit self, kind: Kind) {
+  @right.push(:stitch(Stitch { number: @made, kind }))
+  @made += 1
+}
+
+// Works the next stitch into another, or finishes it off if there's none.
+fn Needles.use_stitch(edit self, into: Size?) {
+  require if into is some(number) { number < @made }
+
+  some(:stitch(stitch)) = @left.pop() else panic("there's no stitch at the tip")
+  match into {
+    some(number) => @worked.push(Worked { number: stitch.number, into: number })
+    none => @finished.push(stitch.number)
+  }
+}
