@@ -7,10 +7,16 @@ pub data Stitch { number: Size, kind: Kind }
 
 pub type Item = stitch(Stitch) | marker(Text)
 
+// The items are in the order that they had on the left needle, and `was_turned` says which side of
+// the work was facing then.
+pub data Holder { items: List<Item>, was_turned: Bool }
+
 // Each needle's items run from its knob to its tip.
 pub type Needles {
   pub readonly left: List<Item> = [],
   pub readonly right: List<Item> = [],
+  pub readonly holders: Map<Text, Holder> = Map(),
+  pub readonly is_turned: Bool = false,
   pub readonly made: Size = 0,
   pub readonly worked: List<Worked> = [],
   pub readonly finished: List<Size> = [],
@@ -26,6 +32,7 @@ pub data Worked { number: Size, into: Size }
 spec fn Needles.places_of(self, number: Int) -> Int {
   copies(@left, number)
     + copies(@right, number)
+    + @holders.values().sum(holder => copies(holder.items, number))
     + @worked.count(entry => entry.number == number)
     + @finished.count(finished => finished == number)
 }
@@ -41,11 +48,47 @@ pub fn Needles.new() -> Needles { Needles {} }
 // What's on both needles, from the start of the row to its end.
 pub fn Needles.row(self) -> List<Item> { @right + @left.reversed() }
 
+// What's on a holder, as it would lie on the left needle with this side of the work facing.
+pub fn Needles.held(self, name: Str) -> List<Item>? {
+  holder = try @holders.get(name)
+  if holder.was_turned == @is_turned { holder.items } else { holder.items.reversed() }
+}
+
 pub fn Needles.turn(edit self) {
   claim @row() == (old self).row().reversed()
-  claim identical(self, Needles { ..old self, left: old @right, right: old @left })
+  claim every name: Text {
+    @held(name) == (old self).held(name).map(items => items.reversed())
+  }
+
+  claim identical(self, Needles {
+    ..old self,
+    left: old @right,
+    right: old @left,
+    is_turned: not old @is_turned,
+  })
 
   swap(edit @left, edit @right)
+  @is_turned = not @is_turned
+}
+
+// Moves the left needle's items, from the index `start` to its tip, onto a new holder.
+pub fn Needles.hold(edit self, name: Str, start: Size) {
+  require not @holders.has(name), start <= @left.size
+  claim @held(name) is some(items) and @left + items == old @left
+  claim @left.size == start
+
+  @holders[name] = Holder { items: @left.split_off(start), was_turned: @is_turned }
+}
+
+// Empties a holder onto the left needle's tip.
+pub fn Needles.rejoin(edit self, name: Str) {
+  require @holders.has(name)
+  claim (old self).held(name) is some(items) and @left == old @left + items
+  claim not @holders.has(name)
+
+  items = @held(name) else panic("there's no such holder")
+  _ = @holders.swap_remove(name)
+  @left.append(items)
 }
 
 // Returns the marker at the left needle's tip.

@@ -58,3 +58,19 @@ test "a decrease can't reach across a marker" {
   expect needles.work(:ssk) fails MarkerInTheWay { marker: "a" }
   expect names(needles.row()) == "3 a 2"
 }
+
+test "held stitches and their markers turn with the work" {
+  var needles = cast_on(3)
+  needles.slip()
+  needles.slip()
+  needles.place_marker("a")
+  needles.slip()
+  needles.turn()
+  needles.hold("neck", 1)
+  expect names(needles.row()) == "2"
+
+  (turns, row) = each((0, "0 a 1 2"), (1, "2 1 a 0"), (2, "0 a 1 2"))
+  for _ in 0..turns { needles.turn() }
+  needles.rejoin("neck")
+  expect names(needles.row()) == row and needles.holders.is_empty()
+}
