@@ -1,0 +1,137 @@
+// Follows one instruction stitch by stitch, or says why a knitter couldn't.
+import ./needles { Item, Needles, stitch_count }
+import ./pattern { Action, Reach, Run }
+
+pub type Refusal =
+  | too_few(needed: i128, available: Size)
+  | too_few_before_marker(needed: Size, available: Size)
+  | uneven(width: Size, span: Size)
+  | endless
+  | no_marker_ahead
+  | no_marker_at_tip
+  | marker_in_the_way(marker: Text)
+  | marker_in_use(marker: Text)
+  | holder_in_use(holder: Text)
+  | no_holder(holder: Text)
+  | unworked(count: Size)
+
+pub fn follow(edit knitting: Needles, action: Action) {
+  // An instruction is refused as short exactly when it is.
+  claim (fails Refusal.too_few(_, _)) == (needed_by(action) > stitch_count(old knitting.left))
+
+  // A marker in a decrease's way is only met there. Any other refusal comes before the first
+  // stitch.
+  claim if fails and not fails Refusal.marker_in_the_way(_) { identical(knitting, old knitting) }
+
+  match action {
+    :work(motif, reach) => {
+      for _ in 0..repeats(knitting.left, reach, width_of(motif)) {
+        work_motif(edit knitting, motif)
+      }
+    }
+    :hold(holder, reach) => {
+      count = repeats(knitting.left, reach, 1)
+      if knitting.holders.has(holder) { fail Refusal.holder_in_use(holder) }
+      if count > 0 { knitting.slip_markers() }
+      knitting.hold(holder, start_of_last(knitting.left, count))
+    }
+    :rejoin(holder) => {
+      if not knitting.holders.has(holder) { fail Refusal.no_holder(holder) }
+      knitting.rejoin(holder)
+    }
+    :place_marker(marker) => {
+      if has_marker(knitting, marker) { fail Refusal.marker_in_use(marker) }
+      knitting.place_marker(marker)
+    }
+    :slip_marker => {
+      if knitting.next_marker() is none { fail Refusal.no_marker_at_tip }
+      knitting.slip()
+    }
+    :remove_marker => {
+      if knitting.next_marker() is none { fail Refusal.no_marker_at_tip }
+      knitting.remove_marker()
+    }
+    :turn => knitting.turn()
+    :end_row => {
+      unworked = stitch_count(knitting.left)
+      if unworked > 0 { fail Refusal.unworked(unworked) }
+      knitting.slip_markers()
+      knitting.turn()
+    }
+  }
+}
+
+// The stitches that an instruction's own numbers ask of the left needle.
+spec fn needed_by(action: Action) -> Int {
+  match action {
+    :work(motif, :times(times)) => times * motif.sum(run => Int(run.kind.takes) * run.times)
+    :hold(_, :times(count)) => count
+    :work(_, :before_end(spare)) | :hold(_, :before_end(spare)) => spare
+    else => 0
+  }
+}
+
+// How many stitches one repeat of a motif takes.
+fn width_of(motif: [Run]) -> Size { motif.sum(run => Int(run.kind.takes) * run.times) }
+
+// How many times to repeat something that takes `width` stitches.
+fn repeats(left: [Item], reach: Reach, width: Size) -> Size {
+  claim if succeeds { result * width <= stitch_count(left) }
+
+  available = stitch_count(left)
+  match reach {
+    :times(times) => {
+      needed = i128(times) * width
+      if needed > available { fail Refusal.too_few(needed, available) }
+      times
+    }
+    :before_end(spare) => {
+      if spare > available { fail Refusal.too_few(spare, available) }
+      repeats_across(available - spare, width)
+    }
+    :before_marker(spare) => {
+      marker = left.find_last_where(item => item is :marker(_)) else fail Refusal.no_marker_ahead
+      ahead = stitch_count(left[marker..])
+      if spare > ahead { fail Refusal.too_few_before_marker(spare, ahead) }
+      repeats_across(ahead - spare, width)
+    }
+  }
+}
+
+fn repeats_across(span: Size, width: Size) -> Size {
+  claim if succeeds { result * width == span }
+
+  if width == 0 { fail Refusal.endless }
+  if span % width != 0 { fail Refusal.uneven(width, span) }
+  span / width
+}
+
+fn work_motif(edit knitting: Needles, motif: [Run]) {
+  for run in motif {
+    for _ in 0..run.times {
+      knitting.work(run.kind) catch e { fail Refusal.marker_in_the_way(e.marker) }
+    }
+  }
+}
+
+// Returns the index of the stitch that's `count` from the tip, so a marker beyond it is left out.
+fn start_of_last(items: [Item], count: Size) -> Size {
+  claim result <= items.size and stitch_count(items[result..]) == count
+
+  var start = items.size, found = 0
+  while found < count {
+    invariant found <= count and start <= items.size and found == stitch_count(items[start..])
+
+    start -= 1
+    if items[start] is :stitch(_) { found += 1 }
+  }
+
+  start
+}
+
+fn has_marker(knitting: Needles, name: Str) -> Bool {
+  marker = Item.marker(name)
+  knitting.left.has(marker)
+    or knitting.right.has(marker)
+    or knitting.holders.any((_, holder) => holder.items.has(marker))
+}
