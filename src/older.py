@@ -1,6 +1,6 @@
 """The Python side of older.stet. It only translates between stitchcount's values and Stet's."""
-from stet import Action, Instruction, Kind, Reach, Run, Unreadable
-from stitchcount import reader
+from stet import Action, Instruction, Kind, Reach, Run, Spot, Tally, Unreadable
+from stitchcount import counter, reader
 
 REACHES = {"times": Reach.times, "end": Reach.before_end, "marker": Reach.before_marker}
 
@@ -8,6 +8,7 @@ REACHES = {"times": Reach.times, "end": Reach.before_end, "marker": Reach.before
 class Reader:
     def __init__(self, rows):
         self.instructions = reader.unroll(rows)
+        self.latest = None
 
     @staticmethod
     def open(text):
@@ -20,8 +21,30 @@ class Reader:
         following = next(self.instructions, None)
         if following is None:
             return None
-        row, repeat, instruction = following
-        return Instruction(row.line, row.label, instruction.text, repeat, action_of(instruction))
+        row, repeat, self.latest = following
+        return Instruction(row.line, row.label, self.latest.text, repeat, action_of(self.latest))
+
+
+class Counter:
+    def __init__(self):
+        self.counts = counter.Counter()
+
+    @staticmethod
+    def start():
+        return Counter()
+
+    def follow(self, source):
+        try:
+            self.counts.follow(source.latest)
+        except counter.CountError as error:
+            return str(error)
+        return None
+
+    def tally(self):
+        counts = self.counts
+        in_row = {name: Spot.in_row(place) for name, place in counts.markers.items()}
+        held = {name: Spot.on_holder(holder) for name, (holder, _) in counts.held_markers.items()}
+        return Tally(counts.left, counts.right, counts.holders, in_row | held)
 
 
 def action_of(instruction):

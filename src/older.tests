@@ -1,5 +1,6 @@
 // These tests call the real Python, in its sandbox.
 import ./pattern { Action, Run }
+import ./tally { Spot }
 
 fn instructions(text: Str) -> List<Instruction> {
   var reader = Reader.open(text), all = List<Instruction>()
@@ -96,4 +97,35 @@ test "no text crashes the reader" (fragments: List<Fragment>, rest: Text) {
   text = fragments.map(fragment => fragment.text).join("")
   _ = Reader.open(text) catch _ {}
   _ = Reader.open(text + rest) catch _ {}
+}
+
+// Returns the counts at the end or at the first refusal, and the reason for that.
+fn count(text: Str) -> (Tally, Text?) {
+  var reader = Reader.open(text), counter = Counter.start()
+  while reader.next() is not none {
+    if counter.follow(reader) is some(reason) { return (counter.tally(), reason) }
+  }
+
+  (counter.tally(), none)
+}
+
+fn spot(text: Str) -> Spot { count(text).0.markers["a"] }
+
+test "it counts the needles and holders through a partial row" {
+  (counts, refusal) = count("co 12\nkfb, hold 3 on neck, k3tog, bo 1, turn")
+  expect refusal is none and counts.left == 3 and counts.right == 4
+  expect counts.holders == Map.of_pairs([("neck", 3)])
+}
+
+test "a marker's number follows increases, decreases, holders and turns" {
+  start = "co 2, pm a, co 4\n"
+  expect spot(start) == :in_row(4)
+  expect spot(start + "k to m, m1, sm, yo x 2, k2tog") == :in_row(3)
+  expect spot(start + "(k2, kfb) x 2") == :in_row(3)
+  expect spot(start + "k1, hold 5 on b") == :on_holder("b")
+  expect spot(start + "k1, hold 5 on b, rejoin b, k5") == :in_row(2)
+}
+
+test "it refuses an instruction that's short of stitches, and keeps its counts" {
+  expect count("co 4\nk2tog x 3") == (count("co 4").0, "needs 6, has 4")
 }

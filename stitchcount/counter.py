@@ -1,0 +1,159 @@
+"""Keeps running counts for the needles and holders.
+
+It knows no single stitch, so a marker is just a number: how many stitches come before it in the row.
+"""
+
+# How many stitches each one takes from the left needle, and how many it gives to the right.
+STITCHES = {
+    "co": (0, 1), "yo": (0, 1), "m1": (0, 1),
+    "k": (1, 1), "p": (1, 1), "sl": (1, 1),
+    "kfb": (1, 2),
+    "k2tog": (2, 1), "p2tog": (2, 1), "ssk": (2, 1),
+    "k3tog": (3, 1),
+    "bo": (1, 0),
+}
+
+
+class CountError(Exception):
+    """An instruction can't be followed. The counts are as they were before it."""
+
+
+class Counter:
+    def __init__(self):
+        self.left = 0
+        self.right = 0
+        self.holders = {}  # name: stitches
+        self.markers = {}  # name: stitches before it in the row
+        self.held_markers = {}  # name: (holder, stitches before it there)
+        # A number can't say which needle has a marker that's between their tips.
+        self.is_past_marker = False
+
+    def follow(self, instruction):
+        match instruction.verb:
+            case "work":
+                self._work(instruction.motif, instruction.reach)
+            case "hold":
+                self._hold(instruction.name, instruction.reach)
+            case "rejoin":
+                self._rejoin(instruction.name)
+            case "pm":
+                self._place_marker(instruction.name)
+            case "sm":
+                self._marker_here()
+                self.is_past_marker = True
+            case "rm":
+                del self.markers[self._marker_here()]
+            case "turn":
+                self._turn()
+            case "end":
+                if self.left:
+                    raise CountError(f"{self.left} left unworked")
+                self.is_past_marker = True
+                self._turn()
+            case verb:
+                raise ValueError(f"unknown verb {verb}")
+
+    def _work(self, motif, reach):
+        takes, gives = _totals(motif)
+        repeats = self._repeats(reach, takes)
+        taken, given = takes * repeats, gives * repeats
+        unreached = set()
+        for name, distance in self._markers_ahead().items():
+            if distance < taken:
+                self.markers[name] = self.right + _given_before(motif, distance)
+            else:
+                self.markers[name] += given - taken
+                unreached.add(name)
+        self.left -= taken
+        self.right += given
+        self.is_past_marker = any(self.markers[name] == self.right for name in self.markers.keys() - unreached)
+
+    def _hold(self, holder, reach):
+        count = self._repeats(reach, 1)
+        if holder in self.holders:
+            raise CountError(f"holder {holder} is in use")
+        if count:
+            self.is_past_marker = self.right in self.markers.values()
+        for name, distance in self._markers_ahead().items():
+            if distance < count:
+                self.held_markers[name] = holder, distance
+                del self.markers[name]
+            else:
+                self.markers[name] -= count
+        self.holders[holder] = count
+        self.left -= count
+
+    def _rejoin(self, holder):
+        if holder not in self.holders:
+            raise CountError(f"no holder {holder}")
+        count = self.holders.pop(holder)
+        for name in self._markers_ahead():
+            self.markers[name] += count
+        for name, (held_on, distance) in list(self.held_markers.items()):
+            if held_on == holder:
+                self.markers[name] = self.right + distance
+                del self.held_markers[name]
+        self.left += count
+
+    def _place_marker(self, name):
+        if name in self.markers or name in self.held_markers:
+            raise CountError(f"marker {name} is in use")
+        self.markers[name] = self.right
+        self.is_past_marker = True
+
+    def _turn(self):
+        self.markers = {name: self.left + self.right - place for name, place in self.markers.items()}
+        self.left, self.right = self.right, self.left
+        self.is_past_marker = not self.is_past_marker
+
+    def _repeats(self, reach, takes):
+        limit, number = reach
+        needed = number * takes if limit == "times" else number
+        available = self._next_marker()[1] if limit == "marker" else self.left
+        if needed > available:
+            raise CountError(f"needs {needed}, has {available}")
+        if limit == "times":
+            return number
+        if takes == 0:
+            raise CountError("the repeat never ends")
+        repeats, over = divmod(available - number, takes)
+        if over:
+            raise CountError(f"the repeat leaves {over} over")
+        return repeats
+
+    def _markers_ahead(self):
+        """Returns how many stitches away each marker on the left needle is."""
+        nearest = self.right + 1 if self.is_past_marker else self.right
+        return {name: place - self.right for name, place in self.markers.items() if place >= nearest}
+
+    def _next_marker(self):
+        ahead = self._markers_ahead()
+        if not ahead:
+            raise CountError("no marker ahead")
+        return min(ahead.items(), key=lambda marker: marker[1])
+
+    def _marker_here(self):
+        name, distance = self._next_marker()
+        if distance:
+            raise CountError(f"the next marker is {distance} away")
+        return name
+
+
+def _totals(motif):
+    takes = sum(STITCHES[kind][0] * times for kind, times in motif)
+    gives = sum(STITCHES[kind][1] * times for kind, times in motif)
+    return takes, gives
+
+
+def _given_before(motif, distance):
+    """Returns how many stitches a repeated motif gives before it passes a marker this far away."""
+    motif_takes, motif_gives = _totals(motif)
+    repeats, distance = divmod(distance, motif_takes)
+    given = repeats * motif_gives
+    for kind, times in motif:
+        takes, gives = STITCHES[kind]
+        if distance < takes * times:
+            break
+        distance -= takes * times
+        given += gives * times
+    return given + distance // takes * gives
