@@ -1,0 +1,56 @@
+// Steps the stitches and the older checker's counts through a pattern together.
+import ./knitter { Refusal }
+import ./needles { Needles }
+import ./older { Counter, Reader }
+import ./pattern { Action, Instruction }
+import ./tally { Tally }
+
+// The instruction at which the check stopped. If neither checker refused it, their tallies differ.
+pub data Stop { instruction: Instruction, refusal: Refusal?, older_refusal: Text? }
+
+// What each checker had at the stop, or at the end of the pattern if there was none.
+pub data Outcome { knitting: Needles, counts: Tally, stop: Stop? }
+
+pub fn check(text: Str) -> Outcome {
+  // Nothing is knitted after either checker has refused an instruction.
+  claim before Reader.next(_) {
+    not (knitter.follow failed _) and every Counter.follow(_, _) returned reason { reason is none }
+  }
+
+  // A pattern passes only if it was followed to its end, and the two agree there.
+  claim if succeeds and result.stop is none {
+    last Reader.next returned none and Tally.of(result.knitting) == result.counts
+  }
+
+  // The check never stops without a cause.
+  claim if succeeds and result.stop is some(Stop { refusal: none, older_refusal: none, .. }) {
+    Tally.of(result.knitting) != result.counts
+  }
+
+  var reader = Reader.open(text), counter = Counter.start(), knitting = Needles.new()
+  var counts = Tally.of(knitting)
+  loop {
+    // They agreed after every earlier instruction, so a difference that's found is the first.
+    invariant Tally.of(knitting) == counts
+
+    instruction = reader.next() else return Outcome { knitting, counts, stop: none }
+    refusal = try_to_follow(edit knitting, instruction.action)
+    older_refusal = counter.follow(reader)
+    counts = counter.tally()
+    if refusal is not none or older_refusal is not none or Tally.of(knitting) != counts {
+      return Outcome { knitting, counts, stop: Stop { instruction, refusal, older_refusal } }
+    }
+  }
+}
+
+fn try_to_follow(edit knitting: Needles, action: Action) -> Refusal? {
+  knitter.follow(edit knitting, action) catch refusal { return refusal }
+  none
+}
+
+pub type Verdict = sound | both_refuse | disagree
+
+pub fn Outcome.verdict(self) -> Verdict {
+  stop = @stop else return :sound
+  if stop.refusal is not none and stop.older_refusal is not none { :both_refuse } else { :disagree }
+}

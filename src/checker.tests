@@ -1,0 +1,129 @@
+import ./pattern { Kind }
+
+fn stopped_at(outcome: Outcome) -> Text {
+  stop = outcome.stop else panic("it didn't stop")
+  "{stop.instruction.line}: {stop.instruction.text}"
+}
+
+test "the two agree on short rows, a holder and markers" {
+  outcome = check("co 4, pm a, co 4\nk6, turn\np to m, m1, sm, p to end\nhold 6 on b, bo to end")
+  expect outcome.verdict() == :sound and outcome.counts.markers["a"] == :on_holder("b")
+  expect check("").verdict() == :sound
+}
+
+test "the check stops at the instruction that's short of stitches" {
+  outcome = check("co 5\nk3, k2tog x 2, co 9\nk99")
+  expect outcome.verdict() == :both_refuse and stopped_at(outcome) == "2: k2tog x 2"
+  expect outcome.knitting.made == 8
+}
+
+test "the counts pass two touching markers as one" {
+  outcome = check("co 2, pm c, co 3, pm b, pm a, co 2\n(k to m, sm) x 3, k to end")
+  expect outcome.verdict() == :disagree and stopped_at(outcome) == "2: k to m"
+  expect Tally.of(outcome.knitting).left == 5 and outcome.counts.left == 2
+}
+
+test "the counts don't turn a held marker with the work" {
+  outcome = check("co 3, pm a, co 1\nhold to end on b\nrejoin b, k to end")
+  expect outcome.verdict() == :disagree and stopped_at(outcome) == "3: rejoin b"
+  expect Tally.of(outcome.knitting).markers["a"] == :in_row(3)
+  expect outcome.counts.markers["a"] == :in_row(1)
+}
+
+test "the counts let a decrease reach across a marker" {
+  outcome = check("co 1, pm a, co 1\nk2tog")
+  expect outcome.verdict() == :disagree and outcome.stop?.refusal == :marker_in_the_way("a")
+}
+
+test "any one count or marker that differs stops the check at once" {
+  same = Tally { left: 0, right: 2, holders: Map(), markers: Map() }
+  Counter.tally.answer_next(
+    each(
+      Tally { ..same, left: 1 },
+      Tally { ..same, right: 1 },
+      Tally { ..same, holders: Map.of_pairs([("a", 0)]) },
+      Tally { ..same, markers: Map.of_pairs([("a", :in_row(0))]) },
+    )
+  )
+  outcome = check("co 2\nk2")
+  expect outcome.verdict() == :disagree and stopped_at(outcome) == "1: co 2"
+}
+
+type Few = Int where 0 <= it <= 4
+type Name = a | b | c
+type Extent = times(Few) | to_last(Few) | before_marker(Few)
+
+type Move =
+  | stitches(Kind, Few)
+  | motif(Kind, Kind, Extent)
+  | to_marker
+  | hold(Name, Few)
+  | hold_to_marker(Name)
+  | rejoin(Name)
+  | pm(Name)
+  | sm
+  | rm
+  | turn
+  | finish_row(Few)
+
+fn Move.text(self) -> Text {
+  match self {
+    :stitches(kind, times) => "{kind.name} x {times}"
+    :motif(first, second, :times(times)) => "({first.name}, {second.name}) x {times}"
+    :motif(first, second, :to_last(spare)) => "({first.name}, {second.name}) to last {spare}"
+    :motif(first, second, :before_marker(spare)) =>
+      "({first.name}, {second.name}) to {spare} before m"
+    :to_marker => "k to m"
+    :hold(holder, count) => "hold {count} on {holder.name}"
+    :hold_to_marker(holder) => "hold to m on {holder.name}"
+    :rejoin(holder) => "rejoin {holder.name}"
+    :pm(marker) => "pm {marker.name}"
+    :sm => "sm"
+    :rm => "rm"
+    :turn => "turn"
+    :finish_row(spare) => "k to last {spare}"
+  }
+}
+
+fn has_touching_markers(knitting: Needles) -> Bool {
+  row = knitting.row()
+  any at in 1..row.size { row[at - 1] is :marker(_) and row[at] is :marker(_) }
+}
+
+fn turns_a_held_marker(knitting: Needles, action: Action) -> Bool {
+  action is :rejoin(name)
+    and knitting.holders.get(name) is some(holder)
+    and holder.was_turned != knitting.is_turned
+    and holder.items.any(item => item is :marker(_))
+}
+
+// The three things that README.md says the counts can't see.
+fn is_hidden_from_counts(knitting: Needles, action: Action) -> Bool {
+  var trial = copy knitting
+  try_to_follow(edit trial, action) is some(:marker_in_the_way(_))
+    or has_touching_markers(trial)
+    or turns_a_held_marker(knitting, action)
+}
+
+// This goes on after a refusal, which changes neither checker, so that it gets far into a pattern.
+test "the two agree on everything that the counts can see" (moves: List<Move>) {
+  var counter = Counter.start(), knitting = Needles.new()
+  start: List<Move> = [
+    :stitches(:co, 4),
+    :pm(:a),
+    :stitches(:co, 4),
+    :pm(:b),
+    :stitches(:co, 1),
+    :turn,
+  ]
+  for move in start + moves {
+    var reader = Reader.open(move.text())
+    while reader.next() is some(Instruction { action, .. }) {
+      if action is :end_row and move is not :finish_row(_) { break }
+      if is_hidden_from_counts(knitting, action) { break }
+
+      expect (try_to_follow(edit knitting, action) is none) == (counter.follow(reader) is none)
+      expect Tally.of(knitting) == counter.tally()
+    }
+  }
+}
