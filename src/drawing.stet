@@ -6,12 +6,10 @@ import ./tally { Tally }
 // A long run of stitches is drawn as this many at each end, and a count of the rest.
 const shown_at_ends = 5
 
-// The needles by stitches and, if they're given, by counts, followed by the holders and a key.
-pub fn draw(knitting: Needles, counts: Tally?) -> Text {
-  var pictures: List<Picture> = [by_stitches(knitting)]
-  if counts is some(older) { pictures.push(by_counts(older)) }
-
-  var text = with_tips_aligned(pictures), everything = knitting.row()
+// The needles by stitches and by counts, followed by the holders and a key.
+pub fn draw(knitting: Needles, counts: Tally) -> Text {
+  var text = with_tips_aligned([by_stitches(knitting), by_counts(counts)])
+  var everything = knitting.row()
   for name in knitting.holders.keys().sorted() {
     items = knitting.held(name) else panic("the name is a holder's")
     text.add("Holder {name}  |={symbols(items)}=|\n")
