@@ -23,9 +23,25 @@ pub fn follow(edit knitting: Needles, action: Action) {
   // stitch.
   claim if fails and not fails Refusal.marker_in_the_way(_) { identical(knitting, old knitting) }
 
+  // One that goes ahead takes just the stitches that it asked for.
+  claim if succeeds and action is :work(_, :times(_)) | :hold(_, :times(_)) {
+    stitch_count(knitting.left) == stitch_count(old knitting.left) - needed_by(action)
+  }
+
+  claim if succeeds and action is :work(_, :before_end(spare)) | :hold(_, :before_end(spare)) {
+    stitch_count(knitting.left) == spare
+  }
+
+  claim if succeeds and action is :turn | :end_row {
+    knitting.row() == (old knitting).row().reversed()
+  }
+
   match action {
     :work(motif, reach) => {
-      for _ in 0..repeats(knitting.left, reach, width_of(motif)) {
+      width = width_of(motif)
+      for done in 0..repeats(knitting.left, reach, width) {
+        invariant stitch_count(knitting.left) == stitch_count(old knitting.left) - done * width
+
         work_motif(edit knitting, motif)
       }
     }
@@ -64,12 +80,14 @@ pub fn follow(edit knitting: Needles, action: Action) {
 // The stitches that an instruction's own numbers ask of the left needle.
 spec fn needed_by(action: Action) -> Int {
   match action {
-    :work(motif, :times(times)) => times * motif.sum(run => Int(run.kind.takes) * run.times)
+    :work(motif, :times(times)) => times * taken_by(motif)
     :hold(_, :times(count)) => count
     :work(_, :before_end(spare)) | :hold(_, :before_end(spare)) => spare
     else => 0
   }
 }
+
+spec fn taken_by(motif: [Run]) -> Int { motif.sum(run => Int(run.kind.takes) * run.times) }
 
 // How many stitches one repeat of a motif takes.
 fn width_of(motif: [Run]) -> Size { motif.sum(run => Int(run.kind.takes) * run.times) }
@@ -107,8 +125,18 @@ fn repeats_across(span: Size, width: Size) -> Size {
 }
 
 fn work_motif(edit knitting: Needles, motif: [Run]) {
-  for run in motif {
-    for _ in 0..run.times {
+  proved require stitch_count(knitting.left) >= taken_by(motif)
+  claim if succeeds {
+    stitch_count(knitting.left) == stitch_count(old knitting.left) - taken_by(motif)
+  }
+
+  for at, run in motif {
+    invariant stitch_count(knitting.left) == stitch_count(old knitting.left) - taken_by(motif[..at])
+
+    for done in 0..run.times {
+      invariant stitch_count(knitting.left)
+        == stitch_count(old knitting.left) - taken_by(motif[..at]) - done * run.kind.takes
+
       knitting.work(run.kind) catch e { fail Refusal.marker_in_the_way(e.marker) }
     }
   }

@@ -113,6 +113,10 @@ pub fn Needles.slip(edit self) {
 }
 
 pub fn Needles.slip_markers(edit self) {
+  claim @row() == (old self).row()
+  claim stitch_count(@left) == stitch_count(old @left)
+  claim stitch_count(@right) == stitch_count(old @right)
+
   while @next_marker() is not none { @slip() }
 }
 
@@ -120,6 +124,13 @@ pub data MarkerInTheWay { marker: Text }
 
 // Works one stitch. Markers in front of it are slipped, but a decrease can't reach across one.
 pub fn Needles.work(edit self, kind: Kind) {
+  // No stitch is ever begun without the stitches that it takes.
+  proved require stitch_count(@left) >= kind.takes
+  claim if succeeds { stitch_count(@left) == stitch_count(old @left) - kind.takes }
+  claim if succeeds {
+    stitch_count(@right) == stitch_count(old @right) + kind.gives
+  }
+
   if kind.takes > 0 { @slip_markers() }
   for item in reverse @left.last_items(kind.takes) {
     if item is :marker(marker) { fail MarkerInTheWay { marker } }
@@ -129,6 +140,9 @@ pub fn Needles.work(edit self, kind: Kind) {
 }
 
 fn Needles.make(edit self, kind: Kind) {
+  claim stitch_count(@left) == stitch_count(old @left) - kind.takes
+  claim stitch_count(@right) == stitch_count(old @right) + kind.gives
+
   into = @made
   for _ in 0..kind.gives { @add_stitch(kind) }
   for _ in 0..kind.takes {
