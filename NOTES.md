@@ -11,3 +11,10 @@
 3. Turning the work reverses the order exactly, markers included, even in the middle of a row.
 4. Stitches come back from a holder in the order that they have in the fabric, with their markers.
 5. The check stops at the first count or marker on which the two checkers differ, and never passes a pattern on which they do.
+
+## Other rules
+- The whole pattern is read first, so a slip of notation is reported before any mistake in the knitting.
+- Working, binding off or holding a stitch slips any markers in front of it, so `sm` is optional there. `co`, `yo` and `m1` don't.
+- A holder takes the markers between its stitches, and not those at its two ends. A held marker is compared by its holder alone, until it's rejoined.
+- Every line turns the work, even with empty needles. To rejoin from the other side, add a `turn`.
+- A number may be 0, as in `k0` for a small size, and at most 4,294,967,295. There's no other limit but memory, of which each stitch made takes a few dozen bytes at most.
