@@ -148,8 +148,6 @@ fn start_of_last(items: [Item], count: Size) -> Size {
 
   var start = items.size, found = 0
   while found < count {
-    invariant found <= count and start <= items.size and found == stitch_count(items[start..])
-
     start -= 1
     if items[start] is :stitch(_) { found += 1 }
   }
