@@ -1,4 +1,4 @@
-import ./pattern { Kind }
+import ./moves { Move }
 
 fn stopped_at(outcome: Outcome) -> Text {
   stop = outcome.stop else panic("it didn't stop")
@@ -49,42 +49,6 @@ test "any one count or marker that differs stops the check at once" {
   expect outcome.verdict() == :disagree and stopped_at(outcome) == "1: co 2"
 }
 
-type Few = Int where 0 <= it <= 4
-type Name = a | b | c
-type Extent = times(Few) | to_last(Few) | before_marker(Few)
-
-type Move =
-  | stitches(Kind, Few)
-  | motif(Kind, Kind, Extent)
-  | to_marker
-  | hold(Name, Few)
-  | hold_to_marker(Name)
-  | rejoin(Name)
-  | pm(Name)
-  | sm
-  | rm
-  | turn
-  | finish_row(Few)
-
-fn Move.text(self) -> Text {
-  match self {
-    :stitches(kind, times) => "{kind.name} x {times}"
-    :motif(first, second, :times(times)) => "({first.name}, {second.name}) x {times}"
-    :motif(first, second, :to_last(spare)) => "({first.name}, {second.name}) to last {spare}"
-    :motif(first, second, :before_marker(spare)) =>
-      "({first.name}, {second.name}) to {spare} before m"
-    :to_marker => "k to m"
-    :hold(holder, count) => "hold {count} on {holder.name}"
-    :hold_to_marker(holder) => "hold to m on {holder.name}"
-    :rejoin(holder) => "rejoin {holder.name}"
-    :pm(marker) => "pm {marker.name}"
-    :sm => "sm"
-    :rm => "rm"
-    :turn => "turn"
-    :finish_row(spare) => "k to last {spare}"
-  }
-}
-
 fn has_touching_markers(knitting: Needles) -> Bool {
   row = knitting.row()
   any at in 1..row.size { row[at - 1] is :marker(_) and row[at] is :marker(_) }
@@ -106,7 +70,7 @@ fn is_hidden_from_counts(knitting: Needles, action: Action) -> Bool {
 }
 
 // This goes on after a refusal, which changes neither checker, so that it gets far into a pattern.
-test "the two agree on everything that the counts can see" (moves: List<Move>) {
+test "the two agree on everything that the counts can see" (generated: List<Move>) {
   var counter = Counter.start(), knitting = Needles.new()
   start: List<Move> = [
     :stitches(:co, 4),
@@ -116,7 +80,7 @@ test "the two agree on everything that the counts can see" (moves: List<Move>) {
     :stitches(:co, 1),
     :turn,
   ]
-  for move in start + moves {
+  for move in start + generated {
     var reader = Reader.open(move.text())
     while reader.next() is some(Instruction { action, .. }) {
       if action is :end_row and move is not :finish_row(_) { break }

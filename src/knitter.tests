@@ -1,4 +1,7 @@
+import ./model { Model }
+import ./moves { Move, Opening }
 import ./older { Reader }
+import ./tally { Tally }
 
 fn knit(text: Str) -> Needles {
   var reader = Reader.open(text), knitting = Needles.new()
@@ -58,4 +61,23 @@ test "what a knitter couldn't do is refused" {
   expect knit("co 2\nhold 1 on a, hold 1 on a") fails Refusal.holder_in_use("a")
   expect knit("co 2\nhold 1 on a, rejoin a, rejoin a") fails Refusal.no_holder("a")
   expect knit("co 5\nk3") fails Refusal.unworked(2)
+}
+
+fn refusal_of(edit knitting: Needles, action: Action) -> Refusal? {
+  follow(edit knitting, action) catch refusal { return refusal }
+  none
+}
+
+// This passes over nothing, and goes on after a refusal.
+test "every stitch, marker and refusal is a plain knitter's" (
+  opening: Opening,
+  generated: List<Move>,
+) {
+  var reader = Reader.open(moves.pattern_of(opening, generated))
+  var knitting = Needles.new(), plain = Model {}
+  while reader.next() is some(instruction) {
+    expect refusal_of(edit knitting, instruction.action) == plain.follow(instruction.action)
+    expect Model.of(knitting) == plain
+    expect Tally.of(knitting) == plain.tally()
+  }
 }

@@ -1,0 +1,174 @@
+// A plain knitter, written from README.md and NOTES.md, for tests to compare the real one with.
+// It has one row in place of two needles, and really turns its holders.
+import ./knitter { Refusal }
+import ./needles { Item, Needles, Worked }
+import ./pattern { Action, Kind, Reach }
+import ./tally { Spot, Tally }
+
+pub type Piece = stitch(number: Size, kind: Kind) | marker(Text)
+
+// The row and the holders are in knitting order. The pieces before `tips` are on the right needle.
+pub data Model {
+  row: List<Piece> = [],
+  tips: Size = 0,
+  holders: Map<Text, List<Piece>> = Map(),
+  made: Size = 0,
+  worked: List<Worked> = [],
+  finished: List<Size> = [],
+}
+
+// The real knitting in the model's terms. This is only for comparing the two.
+pub fn Model.of(knitting: Needles) -> Model {
+  Model {
+    row: pieces(knitting.row()),
+    tips: knitting.right.size,
+    holders: Map.of(knitting.holders.keys(), name => {
+      items = knitting.held(name) else panic("the name is a holder's")
+      (name, pieces(items.reversed()))
+    }),
+    made: knitting.made,
+    worked: knitting.worked,
+    finished: knitting.finished,
+  }
+}
+
+fn pieces(items: [Item]) -> List<Piece> {
+  items.map(item => match item {
+    :stitch(stitch) => Piece.stitch(stitch.number, stitch.kind)
+    :marker(name) => Piece.marker(name)
+  })
+}
+
+table takes_and_gives(kind: Kind) -> (Int, Int) {
+  :co or :yo or :m1        => (0, 1)
+  :k or :p or :sl          => (1, 1)
+  :kfb                     => (1, 2)
+  :k2tog or :p2tog or :ssk => (2, 1)
+  :k3tog                   => (3, 1)
+  :bo                      => (1, 0)
+}
+
+fn stitches(part: [Piece]) -> Size { part.count(piece => piece is :stitch(_, _)) }
+
+pub fn Model.follow(edit self, action: Action) -> Refusal? {
+  @obey(action) catch refusal { return refusal }
+  none
+}
+
+fn Model.obey(edit self, action: Action) {
+  match action {
+    :work(motif, reach) => {
+      kinds = motif.flat_map(run => List.filled(run.times, run.kind))
+      for _ in 0..@repeats(reach, kinds.sum(kind => takes_and_gives(kind).0)) {
+        for kind in kinds { @work(kind) }
+      }
+    }
+    :hold(name, reach) => {
+      count = @repeats(reach, 1)
+      if @holders.has(name) { fail Refusal.holder_in_use(name) }
+      if count > 0 { @pass_markers() }
+      var held = List<Piece>()
+      while stitches(held) < count { held.push(@row.remove(@tips)) }
+      @holders[name] = held
+    }
+    :rejoin(name) => {
+      held = @holders.swap_remove(name) else fail Refusal.no_holder(name)
+      @row.replace_range(@tips, @tips, held)
+    }
+    :place_marker(name) => {
+      if @tally().markers.has(name) { fail Refusal.marker_in_use(name) }
+      @put(:marker(name))
+    }
+    :slip_marker | :remove_marker => {
+      if @row.get(@tips) is not some(:marker(_)) { fail Refusal.no_marker_at_tip }
+      if action is :slip_marker { @tips += 1 } else { @row.remove(@tips) }
+    }
+    :turn => @turn()
+    :end_row => {
+      if @tally().left > 0 { fail Refusal.unworked(@tally().left) }
+      @tips = @row.size
+      @turn()
+    }
+  }
+}
+
+fn Model.repeats(self, reach: Reach, width: Size) -> Size {
+  ahead = @row[@tips..]
+  span = match reach {
+    :times(times) => {
+      if times * width > stitches(ahead) { fail Refusal.too_few(times * width, stitches(ahead)) }
+      return times
+    }
+    :before_end(spare) => {
+      if spare > stitches(ahead) { fail Refusal.too_few(spare, stitches(ahead)) }
+      stitches(ahead) - spare
+    }
+    :before_marker(spare) => {
+      distance = ahead.find_where(piece => piece is :marker(_)) else fail Refusal.no_marker_ahead
+      if spare > distance { fail Refusal.too_few_before_marker(spare, distance) }
+      distance - spare
+    }
+  }
+
+  if width == 0 { fail Refusal.endless }
+  if span % width > 0 { fail Refusal.uneven(width, span) }
+  span / width
+}
+
+fn Model.work(edit self, kind: Kind) {
+  (takes, gives) = takes_and_gives(kind)
+  if takes > 0 { @pass_markers() }
+  for piece in @row[@tips..@tips + takes] {
+    if piece is :marker(name) { fail Refusal.marker_in_the_way(name) }
+  }
+
+  if kind is :sl {
+    @tips += 1
+    return
+  }
+
+  for _ in 0..takes {
+    :stitch(number, _) = @row.remove(@tips) else panic("there's no marker here")
+    if kind is :bo { @finished.push(number) } else { @worked.push(Worked { number, into: @made }) }
+  }
+
+  for _ in 0..gives {
+    @put(:stitch(@made, kind))
+    @made += 1
+  }
+}
+
+fn Model.put(edit self, take piece: Piece) {
+  @row.insert(@tips, piece)
+  @tips += 1
+}
+
+fn Model.pass_markers(edit self) {
+  while @row.get(@tips) is some(:marker(_)) { @tips += 1 }
+}
+
+fn Model.turn(edit self) {
+  @row.reverse()
+  @tips = @row.size - @tips
+  for name in @holders.keys() { @holders[name].reverse() }
+}
+
+pub fn Model.tally(self) -> Tally {
+  var markers = Map<Text, Spot>()
+  for at, piece in @row {
+    if piece is :marker(name) { markers[name] = :in_row(stitches(@row[..at])) }
+  }
+
+  for holder, held in @holders {
+    for piece in held {
+      if piece is :marker(name) { markers[name] = :on_holder(holder) }
+    }
+  }
+
+  Tally {
+    left: stitches(@row[@tips..]),
+    right: stitches(@row[..@tips]),
+    holders: Map.of(@holders.keys(), name => (name, stitches(@holders[name]))),
+    markers,
+  }
+}
