@@ -1,4 +1,8 @@
-import ./moves { Move }
+import ./model { Model }
+import ./moves { Move, Opening }
+import ./pattern { Kind }
+import ./sketch
+import ./drawing
 
 fn stopped_at(outcome: Outcome) -> Text {
   stop = outcome.stop else panic("it didn't stop")
@@ -88,6 +92,85 @@ test "the two agree on everything that the counts can see" (generated: List<Move
 
       expect (try_to_follow(edit knitting, action) is none) == (counter.follow(reader) is none)
       expect Tally.of(knitting) == counter.tally()
+    }
+  }
+}
+
+// Where the check should stop, with the plain knitter in the place of the real one.
+fn expected_outcome(text: Str) -> (Model, Tally, Stop?) {
+  var reader = Reader.open(text), counter = Counter.start(), plain = Model {}
+  while reader.next() is some(instruction) {
+    stop = Stop {
+      instruction,
+      refusal: plain.follow(instruction.action),
+      older_refusal: counter.follow(reader),
+    }
+
+    is_refused = stop.refusal is not none or stop.older_refusal is not none
+    if is_refused or plain.tally() != counter.tally() { return (plain, counter.tally(), stop) }
+  }
+
+  (plain, counter.tally(), none)
+}
+
+// Checks a pattern, and expects the plain knitter's stitches, stop and drawing.
+fn checked(text: Str) -> Outcome {
+  outcome = check(text)
+  (plain, counts, stop) = expected_outcome(text)
+  expect outcome.stop == stop and outcome.counts == counts
+  expect Model.of(outcome.knitting) == plain
+  expect sketch.unpadded(drawing.draw(outcome.knitting, outcome.counts)) == sketch.of(plain, counts)
+  outcome
+}
+
+type ShortList = List<Move> where it.size <= 24
+
+// A move that stops the check is tried and then left out, so that the pattern can go on.
+test "any pattern stops where it should, and is drawn as it is" (
+  opening: Opening,
+  generated: ShortList,
+) {
+  var kept = List<Move>()
+  for move in generated {
+    if checked(moves.pattern_of(opening, kept + [move])).stop is none { kept.push(move) }
+  }
+}
+
+test "a decrease stops the check just when a marker is inside it" {
+  (kind, takes) = each((Kind.k2tog, 2), (Kind.p2tog, 2), (Kind.ssk, 2), (Kind.k3tog, 3))
+  for distance in 0..=2 * takes + 3 {
+    // A marker this far into the row, and two repeats of a stitch and a decrease.
+    text = "co {2 * takes + 3 - distance}, pm a, co {distance}\n(k1, {kind.name}) x 2, k1"
+    outcome = checked(text)
+    if distance < 2 * (takes + 1) and distance % (takes + 1) > 1 {
+      expect outcome.verdict() == :disagree and outcome.stop?.refusal == :marker_in_the_way("a")
+    } else {
+      expect outcome.verdict() == :sound
+    }
+  }
+}
+
+test "a rejoin stops the check just when it's from the other side, and the marker is off center" {
+  (near, far, turns) = (each(1..=3), each(1..=3), each(0..=3))
+  outcome = checked(
+    "co {far}, pm a, co {near}\nhold to end on b, {"turn, ".repeat(turns)}rejoin b, k to end"
+  )
+  if turns % 2 == 1 and near != far {
+    expect outcome.verdict() == :disagree and stopped_at(outcome) == "2: rejoin b"
+    expect Tally.of(outcome.knitting).markers["a"] == :in_row(far)
+    expect outcome.counts.markers["a"] == :in_row(near)
+  } else {
+    expect outcome.verdict() == :sound
+  }
+}
+
+test "touching markers, with any three instructions at them" {
+  opening = each("co 2, pm a, pm b, co 1\nk1", "co 1, pm c, co 1, pm b, pm a\nk0")
+  steps = ["sm", "rm", "turn", "m1", "k1", "k to m", "hold 1 on h"]
+  first = each(0..steps.size)
+  for second in steps {
+    for third in steps {
+      _ = checked("{opening}, {steps[first]}, {second}, {third}, turn")
     }
   }
 }
