@@ -17,4 +17,4 @@
 - Working, binding off or holding a stitch slips any markers in front of it, so `sm` is optional there. `co`, `yo` and `m1` don't.
 - A holder takes the markers between its stitches, and not those at its two ends. A held marker is compared by its holder alone, until it's rejoined.
 - Every line turns the work, even with empty needles. To rejoin from the other side, add a `turn`.
-- A number may be 0, as in `k0` for a small size, and at most 4,294,967,295. There's no other limit but memory, of which each stitch made takes a few dozen bytes at most.
+- A number may be 0, as in `k0` for a small size, and at most 4,294,967,295. There's no other limit but memory, of which each stitch made takes a few dozen bytes at most: 16 on a needle, and up to 48 while it's moved or drawn.

@@ -9,14 +9,12 @@ const shown_at_ends = 5
 // The needles by stitches and by counts, followed by the holders and a key.
 pub fn draw(knitting: Needles, counts: Tally) -> Text {
   var text = with_tips_aligned([by_stitches(knitting), by_counts(counts)])
-  var everything = knitting.row()
   for name in knitting.holders.keys().sorted() {
     items = knitting.held(name) else panic("the name is a holder's")
     text.add("Holder {name}  |={symbols(items)}=|\n")
-    everything.append(items)
   }
 
-  text + key(everything)
+  text + key(knitting)
 }
 
 // `between` has what's between the tips, and not known to be on either needle.
@@ -64,7 +62,7 @@ fn in_full(items: [Item]) -> Text { items.map(item => symbol(item)).join("") }
 fn symbol(item: Item) -> Text {
   match item {
     :stitch(stitch) => stitch.kind.symbol
-    :marker(name) => "[{name}]"
+    :marker(name) => "[{name.value}]"
   }
 }
 
@@ -97,9 +95,17 @@ fn counted(markers: [(Int, Text)], from: Int, to: Int) -> Text {
   text
 }
 
-fn key(items: [Item]) -> Text {
-  kinds =
-    Kind.all.filter(kind => items.any(item => item is :stitch(stitch) and stitch.kind == kind))
+fn key(knitting: Needles) -> Text {
+  kinds = Kind.all.filter(kind => {
+    has_kind(knitting.left, kind)
+      or has_kind(knitting.right, kind)
+      or knitting.holders.any((_, holder) => has_kind(holder.items, kind))
+  })
+
   entries = kinds.map(kind => "{kind.symbol} {kind.name}, ")
   "Key: {entries.join("")}[name] marker, (9) nine stitches. The row starts at the right.\n"
+}
+
+fn has_kind(items: [Item], kind: Kind) -> Bool {
+  items.any(item => item is :stitch(stitch) and stitch.kind == kind)
 }

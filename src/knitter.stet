@@ -156,7 +156,7 @@ fn start_of_last(items: [Item], count: Size) -> Size {
 }
 
 fn has_marker(knitting: Needles, name: Str) -> Bool {
-  marker = Item.marker(name)
+  marker = Item.marker(Box.of(name))
   knitting.left.has(marker)
     or knitting.right.has(marker)
     or knitting.holders.any((_, holder) => holder.items.has(marker))

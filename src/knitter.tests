@@ -12,7 +12,7 @@ fn knit(text: Str) -> Needles {
 fn kinds(items: [Item]) -> Text {
   names = items.map(item => match item {
     :stitch(stitch) => "{stitch.kind.name}"
-    :marker(name) => "[{name}]"
+    :marker(name) => "[{name.value}]"
   })
 
   names.join(" ")

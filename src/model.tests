@@ -35,7 +35,7 @@ pub fn Model.of(knitting: Needles) -> Model {
 fn pieces(items: [Item]) -> List<Piece> {
   items.map(item => match item {
     :stitch(stitch) => Piece.stitch(stitch.number, stitch.kind)
-    :marker(name) => Piece.marker(name)
+    :marker(name) => Piece.marker(name.value)
   })
 }
 

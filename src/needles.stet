@@ -5,7 +5,8 @@ import ./pattern { Kind }
 // Stitches are numbered in the order that they're made.
 pub data Stitch { number: Size, kind: Kind }
 
-pub type Item = stitch(Stitch) | marker(Text)
+// A marker's name is boxed because every stitch takes as much room as a marker does.
+pub type Item = stitch(Stitch) | marker(Box<Text>)
 
 // The items are in the order that they had on the left needle, and `was_turned` says which side of
 // the work was facing then.
@@ -67,6 +68,8 @@ pub fn Needles.turn(edit self) {
     is_turned: not old @is_turned,
   })
 
+  // An emptied needle would otherwise keep its room for a whole row.
+  @left.shrink_to_fit()
   swap(edit @left, edit @right)
   @is_turned = not @is_turned
 }
@@ -86,17 +89,17 @@ pub fn Needles.rejoin(edit self, name: Str) {
   claim (old self).held(name) is some(items) and @left == old @left + items
   claim not @holders.has(name)
 
-  items = @held(name) else panic("there's no such holder")
-  _ = @holders.swap_remove(name)
-  @left.append(items)
+  var holder = @holders.swap_remove(name) else panic("there's no such holder")
+  if holder.was_turned != @is_turned { holder.items.reverse() }
+  @left.append(take holder.items)
 }
 
 // Returns the marker at the left needle's tip.
 pub fn Needles.next_marker(self) -> Str? {
-  if @left.last() is some(:marker(name)) { name } else { none }
+  if @left.last() is some(:marker(name)) { name.value } else { none }
 }
 
-pub fn Needles.place_marker(edit self, name: Str) { @right.push(:marker(name)) }
+pub fn Needles.place_marker(edit self, name: Str) { @right.push(:marker(Box.of(name))) }
 
 pub fn Needles.remove_marker(edit self) {
   require @next_marker() is not none
@@ -133,7 +136,7 @@ pub fn Needles.work(edit self, kind: Kind) {
 
   if kind.takes > 0 { @slip_markers() }
   for item in reverse @left.last_items(kind.takes) {
-    if item is :marker(marker) { fail MarkerInTheWay { marker } }
+    if item is :marker(marker) { fail MarkerInTheWay { marker: marker.value } }
   }
 
   if kind is :sl { @slip() } else { @make(kind) }

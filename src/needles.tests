@@ -10,7 +10,7 @@ fn names(items: [Item]) -> Text {
   items
     .map(item => match item {
       :stitch(stitch) => "{stitch.number}"
-      :marker(name) => name
+      :marker(name) => name.value
     })
     .join(" ")
 }

@@ -1,0 +1,26 @@
+#!/bin/sh
+set -eu
+# Measures the peak memory of the built program for each stitch made, which NOTES.md limits.
+# It needs GNU time, and the gate doesn't run it: PROGRAM=out/stitches slow/memory.sh
+
+stitches=30000000
+limit=50
+log=$(mktemp)
+trap 'rm "$log"' EXIT
+
+# After the cast-on these make no stitches, so nothing dilutes what moving or drawing them costs.
+for rows in \
+  '' \
+  'sl to end\nbo to end' \
+  'sl to end, k1' \
+  'sl to end\nhold to end on a, k1' \
+  'sl to end\nhold to end on a\nrejoin a, sl to end, k1' \
+  'sl to last 1, turn\nhold to end on a, turn, k2'
+do
+  code=0
+  printf "co $stitches\n$rows\n" | /usr/bin/time -o "$log" -f %M "$PROGRAM" > /dev/null || code=$?
+  case "$rows" in *', k'?) test "$code" = 1 ;; *) test "$code" = 0 ;; esac
+  bytes=$(($(tail -n 1 "$log") * 1024 / stitches))
+  printf '%s bytes a stitch: %s\n' "$bytes" "$rows"
+  test "$bytes" -le "$limit"
+done
