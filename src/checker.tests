@@ -54,7 +54,7 @@ test "any one count or marker that differs stops the check at once" {
 }
 
 fn has_touching_markers(knitting: Needles) -> Bool {
-  row = knitting.row()
+  row = Model.of(knitting).row
   any at in 1..row.size { row[at - 1] is :marker(_) and row[at] is :marker(_) }
 }
 

@@ -36,11 +36,22 @@ pub fn follow(edit knitting: Needles, action: Action) {
     knitting.row() == (old knitting).row().reversed()
   }
 
+  // A marker is in the knitting from when it's placed until it's removed.
+  claim every name: Text {
+    knitting.places_of_marker(name)
+      == (old knitting).places_of_marker(name)
+        + if succeeds { markers_added(old knitting, action, name) } else { 0 }
+  }
+
+  // Working stitches keeps the markers in order, and leaves the holders alone.
+  claim if action is :work(_, _) { knitting.has_markers_of(old knitting) }
+
   match action {
     :work(motif, reach) => {
       width = width_of(motif)
       for done in 0..repeats(knitting.left, reach, width) {
         invariant stitch_count(knitting.left) == stitch_count(old knitting.left) - done * width
+        invariant knitting.has_markers_of(old knitting)
 
         work_motif(edit knitting, motif)
       }
@@ -56,7 +67,7 @@ pub fn follow(edit knitting: Needles, action: Action) {
       knitting.rejoin(holder)
     }
     :place_marker(marker) => {
-      if has_marker(knitting, marker) { fail Refusal.marker_in_use(marker) }
+      if knitting.has_marker(marker) { fail Refusal.marker_in_use(marker) }
       knitting.place_marker(marker)
     }
     :slip_marker => {
@@ -74,6 +85,14 @@ pub fn follow(edit knitting: Needles, action: Action) {
       knitting.slip_markers()
       knitting.turn()
     }
+  }
+}
+
+spec fn markers_added(knitting: Needles, action: Action, name: Str) -> Int {
+  match action {
+    :place_marker(placed) => Int(placed == name)
+    :remove_marker => -Int(knitting.next_marker() == name)
+    else => 0
   }
 }
 
@@ -130,10 +149,15 @@ fn work_motif(edit knitting: Needles, motif: [Run]) {
     stitch_count(knitting.left) == stitch_count(old knitting.left) - taken_by(motif)
   }
 
+  claim if fails { fails Refusal.marker_in_the_way(_) }
+  claim knitting.has_markers_of(old knitting)
+
   for at, run in motif {
+    invariant knitting.has_markers_of(old knitting)
     invariant stitch_count(knitting.left) == stitch_count(old knitting.left) - taken_by(motif[..at])
 
     for done in 0..run.times {
+      invariant knitting.has_markers_of(old knitting)
       invariant stitch_count(knitting.left)
         == stitch_count(old knitting.left) - taken_by(motif[..at]) - done * run.kind.takes
 
@@ -153,11 +177,4 @@ fn start_of_last(items: [Item], count: Size) -> Size {
   }
 
   start
-}
-
-fn has_marker(knitting: Needles, name: Str) -> Bool {
-  marker = Item.marker(Box.of(name))
-  knitting.left.has(marker)
-    or knitting.right.has(marker)
-    or knitting.holders.any((_, holder) => holder.items.has(marker))
 }

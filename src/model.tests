@@ -20,7 +20,7 @@ pub data Model {
 // The real knitting in the model's terms. This is only for comparing the two.
 pub fn Model.of(knitting: Needles) -> Model {
   Model {
-    row: pieces(knitting.row()),
+    row: pieces(knitting.right + knitting.left.reversed()),
     tips: knitting.right.size,
     holders: Map.of(knitting.holders.keys(), name => {
       items = knitting.held(name) else panic("the name is a holder's")

@@ -24,6 +24,8 @@ pub type Needles {
 }
   // Every stitch made is in exactly one place, and no other stitch is anywhere.
   claim every number: Int { @places_of(number) == Int(0 <= number < @made) }
+  // No marker is in two places.
+  claim every name: Text { @places_of_marker(name) <= 1 }
   // A stitch is only worked into one that was really made.
   claim every entry in @worked { entry.into < @made }
 
@@ -42,12 +44,32 @@ spec fn copies(items: [Item], number: Int) -> Int {
   items.count(item => item is :stitch(stitch) and stitch.number == number)
 }
 
+pub spec fn Needles.places_of_marker(self, name: Str) -> Int {
+  marker_copies(@left, name)
+    + marker_copies(@right, name)
+    + @holders.values().sum(holder => marker_copies(holder.items, name))
+}
+
+pub spec fn marker_copies(items: [Item], name: Str) -> Int {
+  items.count(item => item is :marker(marker) and marker.value == name)
+}
+
 pub fn stitch_count(items: [Item]) -> Size { items.count(item => item is :stitch(_)) }
 
 pub fn Needles.new() -> Needles { Needles {} }
 
 // What's on both needles, from the start of the row to its end.
-pub fn Needles.row(self) -> List<Item> { @right + @left.reversed() }
+pub spec fn Needles.row(self) -> [Item] { @right + @left.reversed() }
+
+// True if the same markers are in the row, in the same order, and the holders haven't been touched.
+pub spec fn Needles.has_markers_of(self, before: Needles) -> Bool {
+  markers_in(@row()) == markers_in(before.row())
+    and identical(@holders, before.holders)
+    and @is_turned == before.is_turned
+    and every name: Text { @places_of_marker(name) == before.places_of_marker(name) }
+}
+
+pub spec fn markers_in(items: [Item]) -> [Item] { items.filter(item => item is :marker(_)) }
 
 // What's on a holder, as it would lie on the left needle with this side of the work facing.
 pub fn Needles.held(self, name: Str) -> List<Item>? {
@@ -99,7 +121,25 @@ pub fn Needles.next_marker(self) -> Str? {
   if @left.last() is some(:marker(name)) { name.value } else { none }
 }
 
-pub fn Needles.place_marker(edit self, name: Str) { @right.push(:marker(Box.of(name))) }
+pub fn Needles.has_marker(self, name: Str) -> Bool {
+  claim result == (@places_of_marker(name) > 0)
+
+  is_among(@left, name)
+    or is_among(@right, name)
+    or @holders.any((_, holder) => is_among(holder.items, name))
+}
+
+fn is_among(items: [Item], name: Str) -> Bool {
+  claim result == (marker_copies(items, name) > 0)
+
+  items.any(item => item is :marker(marker) and marker.value == name)
+}
+
+pub fn Needles.place_marker(edit self, name: Str) {
+  proved require not @has_marker(name)
+
+  @right.push(:marker(Box.of(name)))
+}
 
 pub fn Needles.remove_marker(edit self) {
   require @next_marker() is not none
@@ -119,6 +159,7 @@ pub fn Needles.slip_markers(edit self) {
   claim @row() == (old self).row()
   claim stitch_count(@left) == stitch_count(old @left)
   claim stitch_count(@right) == stitch_count(old @right)
+  claim @has_markers_of(old self)
 
   while @next_marker() is not none { @slip() }
 }
@@ -134,6 +175,8 @@ pub fn Needles.work(edit self, kind: Kind) {
     stitch_count(@right) == stitch_count(old @right) + kind.gives
   }
 
+  claim @has_markers_of(old self)
+
   if kind.takes > 0 { @slip_markers() }
   for item in reverse @left.last_items(kind.takes) {
     if item is :marker(marker) { fail MarkerInTheWay { marker: marker.value } }
@@ -145,6 +188,7 @@ pub fn Needles.work(edit self, kind: Kind) {
 fn Needles.make(edit self, kind: Kind) {
   claim stitch_count(@left) == stitch_count(old @left) - kind.takes
   claim stitch_count(@right) == stitch_count(old @right) + kind.gives
+  claim @has_markers_of(old self)
 
   into = @made
   for _ in 0..kind.gives { @add_stitch(kind) }
@@ -154,6 +198,8 @@ fn Needles.make(edit self, kind: Kind) {
 }
 
 fn Needles.add_stitch(edit self, kind: Kind) {
+  claim @has_markers_of(old self)
+
   @right.push(:stitch(Stitch { number: @made, kind }))
   @made += 1
 }
@@ -161,6 +207,7 @@ fn Needles.add_stitch(edit self, kind: Kind) {
 // Works the next stitch into another, or finishes it off if there's none.
 fn Needles.use_stitch(edit self, into: Size?) {
   require if into is some(number) { number < @made }
+  claim @has_markers_of(old self)
 
   some(:stitch(stitch)) = @left.pop() else panic("there's no stitch at the tip")
   match into {

@@ -15,10 +15,12 @@ fn names(items: [Item]) -> Text {
     .join(" ")
 }
 
+fn names_in_row(needles: Needles) -> Text { names(needles.right + needles.left.reversed()) }
+
 test "a decrease works its stitches into one new one" {
   var needles = cast_on(3)
   needles.work(:k2tog)
-  expect names(needles.row()) == "3 0"
+  expect names_in_row(needles) == "3 0"
   expect needles.worked == [Worked { number: 2, into: 3 }, Worked { number: 1, into: 3 }]
 }
 
@@ -34,9 +36,9 @@ test "a turn in the middle of a row reverses stitches and markers" {
   needles.work(:k)
   needles.place_marker("a")
   needles.place_marker("b")
-  expect names(needles.row()) == "3 a b 1 0"
+  expect names_in_row(needles) == "3 a b 1 0"
   needles.turn()
-  expect names(needles.row()) == "0 1 b a 3" and needles.next_marker() == "b"
+  expect names_in_row(needles) == "0 1 b a 3" and needles.next_marker() == "b"
 }
 
 test "a stitch slips the marker in front of it, and an increase doesn't" {
@@ -46,7 +48,7 @@ test "a stitch slips the marker in front of it, and an increase doesn't" {
   needles.turn()
   needles.work(:m1)
   needles.work(:k)
-  expect names(needles.row()) == "2 a 3"
+  expect names_in_row(needles) == "2 a 3"
 }
 
 test "a decrease can't reach across a marker" {
@@ -56,7 +58,7 @@ test "a decrease can't reach across a marker" {
   needles.work(:k)
   needles.turn()
   expect needles.work(:ssk) fails MarkerInTheWay { marker: "a" }
-  expect names(needles.row()) == "3 a 2"
+  expect names_in_row(needles) == "3 a 2"
 }
 
 test "held stitches and their markers turn with the work" {
@@ -67,10 +69,10 @@ test "held stitches and their markers turn with the work" {
   needles.slip()
   needles.turn()
   needles.hold("neck", 1)
-  expect names(needles.row()) == "2"
+  expect names_in_row(needles) == "2"
 
   (turns, row) = each((0, "0 a 1 2"), (1, "2 1 a 0"), (2, "0 a 1 2"))
   for _ in 0..turns { needles.turn() }
   needles.rejoin("neck")
-  expect names(needles.row()) == row and needles.holders.is_empty()
+  expect names_in_row(needles) == row and needles.holders.is_empty()
 }
