@@ -43,15 +43,16 @@ pub fn follow(edit knitting: Needles, action: Action) {
         + if succeeds { markers_added(old knitting, action, name) } else { 0 }
   }
 
-  // Working stitches keeps the markers in order, and leaves the holders alone.
-  claim if action is :work(_, _) { knitting.has_markers_of(old knitting) }
+  // Working stitches keeps the markers and the other stitches in order, and leaves the holders
+  // alone.
+  claim if action is :work(_, _) { knitting.keeps_order_of(old knitting) }
 
   match action {
     :work(motif, reach) => {
       width = width_of(motif)
       for done in 0..repeats(knitting.left, reach, width) {
         invariant stitch_count(knitting.left) == stitch_count(old knitting.left) - done * width
-        invariant knitting.has_markers_of(old knitting)
+        invariant knitting.keeps_order_of(old knitting)
 
         work_motif(edit knitting, motif)
       }
@@ -150,14 +151,14 @@ fn work_motif(edit knitting: Needles, motif: [Run]) {
   }
 
   claim if fails { fails Refusal.marker_in_the_way(_) }
-  claim knitting.has_markers_of(old knitting)
+  claim knitting.keeps_order_of(old knitting)
 
   for at, run in motif {
-    invariant knitting.has_markers_of(old knitting)
+    invariant knitting.keeps_order_of(old knitting)
     invariant stitch_count(knitting.left) == stitch_count(old knitting.left) - taken_by(motif[..at])
 
     for done in 0..run.times {
-      invariant knitting.has_markers_of(old knitting)
+      invariant knitting.keeps_order_of(old knitting)
       invariant stitch_count(knitting.left)
         == stitch_count(old knitting.left) - taken_by(motif[..at]) - done * run.kind.takes
 

@@ -61,12 +61,37 @@ pub fn Needles.new() -> Needles { Needles {} }
 // What's on both needles, from the start of the row to its end.
 pub spec fn Needles.row(self) -> [Item] { @right + @left.reversed() }
 
-// True if the same markers are in the row, in the same order, and the holders haven't been touched.
-pub spec fn Needles.has_markers_of(self, before: Needles) -> Bool {
-  markers_in(@row()) == markers_in(before.row())
+// What working stitches may do. It takes from the left needle's tip and adds to the right one's,
+// and nothing that it leaves in the row passes anything else.
+pub spec fn Needles.keeps_order_of(self, before: Needles) -> Bool {
+  @left.is_prefix_of(before.left)
+    and before.right.is_prefix_of(@right)
+    and before.worked.is_prefix_of(@worked)
+    and before.finished.is_prefix_of(@finished)
+    and before.made <= @made
     and identical(@holders, before.holders)
     and @is_turned == before.is_turned
+    and markers_in(@row()) == markers_in(before.row())
     and every name: Text { @places_of_marker(name) == before.places_of_marker(name) }
+    and every first: Item {
+      every second: Item {
+        if @has_spared(first, before) and @has_spared(second, before) {
+          just(@row(), first, second) == just(before.row(), first, second)
+        }
+      }
+    }
+}
+
+// True of a marker, and of a stitch that isn't new and hasn't been worked or finished off.
+spec fn Needles.has_spared(self, item: Item, before: Needles) -> Bool {
+  :stitch(stitch) = item else return true
+  stitch.number < before.made
+    and not @worked.any(entry => entry.number == stitch.number)
+    and not @finished.has(stitch.number)
+}
+
+spec fn just(items: [Item], first: Item, second: Item) -> [Item] {
+  items.filter(item => item == first or item == second)
 }
 
 pub spec fn markers_in(items: [Item]) -> [Item] { items.filter(item => item is :marker(_)) }
@@ -159,7 +184,7 @@ pub fn Needles.slip_markers(edit self) {
   claim @row() == (old self).row()
   claim stitch_count(@left) == stitch_count(old @left)
   claim stitch_count(@right) == stitch_count(old @right)
-  claim @has_markers_of(old self)
+  claim @keeps_order_of(old self)
 
   while @next_marker() is not none { @slip() }
 }
@@ -175,7 +200,7 @@ pub fn Needles.work(edit self, kind: Kind) {
     stitch_count(@right) == stitch_count(old @right) + kind.gives
   }
 
-  claim @has_markers_of(old self)
+  claim @keeps_order_of(old self)
 
   if kind.takes > 0 { @slip_markers() }
   for item in reverse @left.last_items(kind.takes) {
@@ -188,7 +213,7 @@ pub fn Needles.work(edit self, kind: Kind) {
 fn Needles.make(edit self, kind: Kind) {
   claim stitch_count(@left) == stitch_count(old @left) - kind.takes
   claim stitch_count(@right) == stitch_count(old @right) + kind.gives
-  claim @has_markers_of(old self)
+  claim @keeps_order_of(old self)
 
   into = @made
   for _ in 0..kind.gives { @add_stitch(kind) }
@@ -198,7 +223,7 @@ fn Needles.make(edit self, kind: Kind) {
 }
 
 fn Needles.add_stitch(edit self, kind: Kind) {
-  claim @has_markers_of(old self)
+  claim @keeps_order_of(old self)
 
   @right.push(:stitch(Stitch { number: @made, kind }))
   @made += 1
@@ -207,7 +232,7 @@ fn Needles.add_stitch(edit self, kind: Kind) {
 // Works the next stitch into another, or finishes it off if there's none.
 fn Needles.use_stitch(edit self, into: Size?) {
   require if into is some(number) { number < @made }
-  claim @has_markers_of(old self)
+  claim @keeps_order_of(old self)
 
   some(:stitch(stitch)) = @left.pop() else panic("there's no stitch at the tip")
   match into {
