@@ -1,5 +1,5 @@
 // Follows one instruction stitch by stitch, or says why a knitter couldn't.
-import ./needles { Item, Needles, stitch_count }
+import ./needles { Item, Needles, has_lost, markers_in, stitch_count }
 import ./pattern { Action, Reach, Run }
 
 pub type Refusal =
@@ -18,6 +18,10 @@ pub type Refusal =
 pub fn follow(edit knitting: Needles, action: Action) {
   // An instruction is refused as short exactly when it is.
   claim (fails Refusal.too_few(_, _)) == (needed_by(action) > stitch_count(old knitting.left))
+  claim (fails Refusal.too_few_before_marker(_, _))
+    == (reach_of(action) is some(:before_marker(spare))
+      and distance_to_marker(old knitting.left) is some(distance)
+      and spare > distance)
 
   // A marker in a decrease's way is only met there. Any other refusal comes before the first
   // stitch.
@@ -30,6 +34,12 @@ pub fn follow(edit knitting: Needles, action: Action) {
 
   claim if succeeds and action is :work(_, :before_end(spare)) | :hold(_, :before_end(spare)) {
     stitch_count(knitting.left) == spare
+  }
+
+  // "To 2 before m" stops two stitches from the next marker, and passes no marker on the way.
+  claim if succeeds and reach_of(action) is some(:before_marker(spare)) {
+    distance_to_marker(knitting.left) == spare
+      and markers_in(knitting.left) == markers_in(old knitting.left)
   }
 
   claim if succeeds and action is :turn | :end_row {
@@ -49,19 +59,18 @@ pub fn follow(edit knitting: Needles, action: Action) {
 
   match action {
     :work(motif, reach) => {
-      width = width_of(motif)
-      for done in 0..repeats(knitting.left, reach, width) {
-        invariant stitch_count(knitting.left) == stitch_count(old knitting.left) - done * width
-        invariant knitting.keeps_order_of(old knitting)
-
-        work_motif(edit knitting, motif)
+      work_motif(edit knitting, motif, repeats(knitting.left, reach, width_of(motif)))
+      proof if reach is :before_marker(spare) {
+        stops_short(old knitting.left, knitting.left, spare)
       }
     }
     :hold(holder, reach) => {
       count = repeats(knitting.left, reach, 1)
       if knitting.holders.has(holder) { fail Refusal.holder_in_use(holder) }
-      if count > 0 { knitting.slip_markers() }
-      knitting.hold(holder, start_of_last(knitting.left, count))
+      hold_stitches(edit knitting, holder, count)
+      proof if reach is :before_marker(spare) {
+        stops_short(old knitting.left, knitting.left, spare)
+      }
     }
     :rejoin(holder) => {
       if not knitting.holders.has(holder) { fail Refusal.no_holder(holder) }
@@ -107,6 +116,39 @@ spec fn needed_by(action: Action) -> Int {
   }
 }
 
+spec fn reach_of(action: Action) -> Reach? {
+  if action is :work(_, reach) | :hold(_, reach) { reach } else { none }
+}
+
+// How many stitches are between the left needle's tip and its first marker, if it has one.
+spec fn distance_to_marker(left: [Item]) -> Int? {
+  left.reversed().find_where(item => item is :marker(_))
+}
+
+proof fn stops_short(before: [Item], left: [Item], spare: Size) {
+  require distance_to_marker(before) is some(distance) and has_lost(left, before, distance - spare)
+  claim distance_to_marker(left) == spare and markers_in(left) == markers_in(before)
+
+  marker = before.size - 1 - (distance_to_marker(before) else 0)
+  prove before[marker] is :marker(_)
+  prove every at in marker + 1..before.size { before[at] is :stitch(_) }
+  prove stitch_count(before[marker..]) == before.size - 1 - marker
+  prove before == left + before[left.size..]
+  prove stitch_count(before[left.size..]) == before.size - 1 - marker - spare
+  prove if left.size <= marker {
+    stitch_count(before[left.size..])
+      == stitch_count(before[left.size..marker]) + stitch_count(before[marker..])
+  }
+
+  prove if left.size <= marker { stitch_count(before[left.size..marker]) > 0 }
+  prove left.size > marker
+  prove stitch_count(before[left.size..]) == before.size - left.size
+  prove left.size == marker + 1 + spare
+  prove markers_in(before[left.size..]).size == 0
+  prove left.reversed()[spare] is :marker(_)
+  prove every at in 0..spare { left.reversed()[at] is :stitch(_) }
+}
+
 spec fn taken_by(motif: [Run]) -> Int { motif.sum(run => Int(run.kind.takes) * run.times) }
 
 // How many stitches one repeat of a motif takes.
@@ -115,6 +157,9 @@ fn width_of(motif: [Run]) -> Size { motif.sum(run => Int(run.kind.takes) * run.t
 // How many times to repeat something that takes `width` stitches.
 fn repeats(left: [Item], reach: Reach, width: Size) -> Size {
   claim if succeeds { result * width <= stitch_count(left) }
+  claim if succeeds and reach is :before_marker(spare) {
+    distance_to_marker(left) == result * width + spare
+  }
 
   available = stitch_count(left)
   match reach {
@@ -130,6 +175,7 @@ fn repeats(left: [Item], reach: Reach, width: Size) -> Size {
     :before_marker(spare) => {
       marker = left.find_last_where(item => item is :marker(_)) else fail Refusal.no_marker_ahead
       ahead = stitch_count(left[marker..])
+      prove distance_to_marker(left) == ahead
       if spare > ahead { fail Refusal.too_few_before_marker(spare, ahead) }
       repeats_across(ahead - spare, width)
     }
@@ -144,32 +190,53 @@ fn repeats_across(span: Size, width: Size) -> Size {
   span / width
 }
 
-fn work_motif(edit knitting: Needles, motif: [Run]) {
-  proved require stitch_count(knitting.left) >= taken_by(motif)
+fn work_motif(edit knitting: Needles, motif: [Run], times: Size) {
+  proved require stitch_count(knitting.left) >= times * taken_by(motif)
   claim if succeeds {
-    stitch_count(knitting.left) == stitch_count(old knitting.left) - taken_by(motif)
+    has_lost(knitting.left, old knitting.left, times * taken_by(motif))
   }
 
   claim if fails { fails Refusal.marker_in_the_way(_) }
   claim knitting.keeps_order_of(old knitting)
 
-  for at, run in motif {
+  for repeat in 0..times {
+    invariant has_lost(knitting.left, old knitting.left, repeat * taken_by(motif))
     invariant knitting.keeps_order_of(old knitting)
-    invariant stitch_count(knitting.left) == stitch_count(old knitting.left) - taken_by(motif[..at])
 
-    for done in 0..run.times {
+    for at, run in motif {
+      invariant has_lost(
+        knitting.left,
+        old knitting.left,
+        repeat * taken_by(motif) + taken_by(motif[..at]),
+      )
       invariant knitting.keeps_order_of(old knitting)
-      invariant stitch_count(knitting.left)
-        == stitch_count(old knitting.left) - taken_by(motif[..at]) - done * run.kind.takes
 
-      knitting.work(run.kind) catch e { fail Refusal.marker_in_the_way(e.marker) }
+      for done in 0..run.times {
+        invariant has_lost(
+          knitting.left,
+          old knitting.left,
+          repeat * taken_by(motif) + taken_by(motif[..at]) + done * run.kind.takes,
+        )
+        invariant knitting.keeps_order_of(old knitting)
+
+        knitting.work(run.kind) catch e { fail Refusal.marker_in_the_way(e.marker) }
+      }
     }
   }
+}
+
+fn hold_stitches(edit knitting: Needles, holder: Str, count: Size) {
+  proved require stitch_count(knitting.left) >= count and not knitting.holders.has(holder)
+  claim has_lost(knitting.left, old knitting.left, count)
+
+  if count > 0 { knitting.slip_markers() }
+  knitting.hold(holder, start_of_last(knitting.left, count))
 }
 
 // Returns the index of the stitch that's `count` from the tip, so a marker beyond it is left out.
 fn start_of_last(items: [Item], count: Size) -> Size {
   claim result <= items.size and stitch_count(items[result..]) == count
+  claim result == items.size or items[result] is :stitch(_)
 
   var start = items.size, found = 0
   while found < count {

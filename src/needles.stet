@@ -62,7 +62,7 @@ pub fn Needles.new() -> Needles { Needles {} }
 pub spec fn Needles.row(self) -> [Item] { @right + @left.reversed() }
 
 // What working stitches may do. It takes from the left needle's tip and adds to the right one's,
-// and nothing that it leaves in the row passes anything else.
+// and any two stitches or markers that it spares stay in the same order.
 pub spec fn Needles.keeps_order_of(self, before: Needles) -> Bool {
   @left.is_prefix_of(before.left)
     and before.right.is_prefix_of(@right)
@@ -95,6 +95,14 @@ spec fn just(items: [Item], first: Item, second: Item) -> [Item] {
 }
 
 pub spec fn markers_in(items: [Item]) -> [Item] { items.filter(item => item is :marker(_)) }
+
+// True if `left` is `before` without its next `count` stitches, and still has any marker after
+// them.
+pub spec fn has_lost(left: [Item], before: [Item], count: Int) -> Bool {
+  left.is_prefix_of(before)
+    and stitch_count(left) == stitch_count(before) - count
+    and (left.size == before.size or before[left.size] is :stitch(_))
+}
 
 // What's on a holder, as it would lie on the left needle with this side of the work facing.
 pub fn Needles.held(self, name: Str) -> List<Item>? {
@@ -175,6 +183,7 @@ pub fn Needles.remove_marker(edit self) {
 // Moves the next stitch or marker to the right needle.
 pub fn Needles.slip(edit self) {
   claim @row() == (old self).row()
+  claim @keeps_order_of(old self)
 
   item = @left.pop() else panic("there's nothing to slip")
   @right.push(item)
@@ -184,6 +193,7 @@ pub fn Needles.slip_markers(edit self) {
   claim @row() == (old self).row()
   claim stitch_count(@left) == stitch_count(old @left)
   claim stitch_count(@right) == stitch_count(old @right)
+  claim @next_marker() is none
   claim @keeps_order_of(old self)
 
   while @next_marker() is not none { @slip() }
@@ -195,7 +205,7 @@ pub data MarkerInTheWay { marker: Text }
 pub fn Needles.work(edit self, kind: Kind) {
   // No stitch is ever begun without the stitches that it takes.
   proved require stitch_count(@left) >= kind.takes
-  claim if succeeds { stitch_count(@left) == stitch_count(old @left) - kind.takes }
+  claim if succeeds { has_lost(@left, old @left, kind.takes) }
   claim if succeeds {
     stitch_count(@right) == stitch_count(old @right) + kind.gives
   }
@@ -207,11 +217,15 @@ pub fn Needles.work(edit self, kind: Kind) {
     if item is :marker(marker) { fail MarkerInTheWay { marker: marker.value } }
   }
 
+  spec ready = @left
+  prove if kind.takes > 0 { ready[ready.size - 1] is :stitch(_) }
+  prove if kind is :sl { kind.takes == 1 and kind.gives == 1 }
   if kind is :sl { @slip() } else { @make(kind) }
+  prove has_lost(@left, ready, kind.takes)
 }
 
 fn Needles.make(edit self, kind: Kind) {
-  claim stitch_count(@left) == stitch_count(old @left) - kind.takes
+  claim has_lost(@left, old @left, kind.takes)
   claim stitch_count(@right) == stitch_count(old @right) + kind.gives
   claim @keeps_order_of(old self)
 
