@@ -1,6 +1,6 @@
 // Follows one instruction stitch by stitch, or says why a knitter couldn't.
-import ./needles { Item, Needles, has_lost, markers_in, stitch_count }
-import ./pattern { Action, Reach, Run }
+import ./needles { Item, Needles, has_lost, has_marker_inside, markers_in, stitch_count }
+import ./pattern { Action, Kind, Reach, Run }
 
 pub type Refusal =
   | too_few(needed: i128, available: Size)
@@ -16,6 +16,14 @@ pub type Refusal =
   | unworked(count: Size)
 
 pub fn follow(edit knitting: Needles, action: Action) {
+  // An instruction goes ahead exactly when a knitter could follow it.
+  claim succeeds == can_follow(old knitting, action)
+
+  // In particular, only a marker can keep a counted instruction from stitches that are there.
+  claim if action is :work(_, :times(_)) and (old knitting.left).all(item => item is :stitch(_)) {
+    succeeds == (needed_by(action) <= old knitting.left.size)
+  }
+
   // An instruction is refused as short exactly when it is.
   claim (fails Refusal.too_few(_, _)) == (needed_by(action) > stitch_count(old knitting.left))
   claim (fails Refusal.too_few_before_marker(_, _))
@@ -98,6 +106,53 @@ pub fn follow(edit knitting: Needles, action: Action) {
   }
 }
 
+spec fn can_follow(knitting: Needles, action: Action) -> Bool {
+  match action {
+    :work(motif, reach) => repeats_asked(knitting.left, reach, taken_by(motif)) is some(times)
+      and repeats_are_clear(knitting.left, motif, times)
+    :hold(holder, reach) =>
+      repeats_asked(knitting.left, reach, 1) is not none and not knitting.holders.has(holder)
+    :rejoin(holder) => knitting.holders.has(holder)
+    :place_marker(marker) => knitting.places_of_marker(marker) == 0
+    :slip_marker | :remove_marker => knitting.left.last() is some(:marker(_))
+    :turn => true
+    :end_row => stitch_count(knitting.left) == 0
+  }
+}
+
+// How many repeats of `width` stitches an instruction asks for, if they're there and fit exactly.
+spec fn repeats_asked(left: [Item], reach: Reach, width: Int) -> Int? {
+  match reach {
+    :times(times) => if times * width <= stitch_count(left) { Int(times) } else { none }
+    :before_end(spare) => exactly_into(stitch_count(left) - spare, width)
+    :before_marker(spare) => exactly_into((try distance_to_marker(left)) - spare, width)
+  }
+}
+
+spec fn exactly_into(span: Int, width: Int) -> Int? {
+  if span >= 0 and width > 0 and span % width == 0 { span / width } else { none }
+}
+
+// These three say that no marker is inside a decrease: in a motif's first repeats, in one repeat's
+// first runs, and in one run's first stitches. `start` is how many stitches are taken before those.
+spec fn repeats_are_clear(left: [Item], motif: [Run], times: Int) -> Bool {
+  every repeat in 0..times {
+    runs_are_clear(left, repeat * taken_by(motif), motif, motif.size)
+  }
+}
+
+spec fn runs_are_clear(left: [Item], start: Int, motif: [Run], runs: Int) -> Bool {
+  every at, run in motif {
+    at >= runs or stitches_are_clear(left, start + taken_by(motif[..at]), run.kind, run.times)
+  }
+}
+
+spec fn stitches_are_clear(left: [Item], start: Int, kind: Kind, times: Int) -> Bool {
+  every done in 0..times {
+    not has_marker_inside(left, start + done * kind.takes, kind.takes)
+  }
+}
+
 spec fn markers_added(knitting: Needles, action: Action, name: Str) -> Int {
   match action {
     :place_marker(placed) => Int(placed == name)
@@ -156,6 +211,8 @@ fn width_of(motif: [Run]) -> Size { motif.sum(run => Int(run.kind.takes) * run.t
 
 // How many times to repeat something that takes `width` stitches.
 fn repeats(left: [Item], reach: Reach, width: Size) -> Size {
+  claim succeeds == (repeats_asked(left, reach, width) is not none)
+  claim if succeeds { result == repeats_asked(left, reach, width) }
   claim if succeeds { result * width <= stitch_count(left) }
   claim if succeeds and reach is :before_marker(spare) {
     distance_to_marker(left) == result * width + spare
@@ -196,30 +253,39 @@ fn work_motif(edit knitting: Needles, motif: [Run], times: Size) {
     has_lost(knitting.left, old knitting.left, times * taken_by(motif))
   }
 
+  claim succeeds == repeats_are_clear(old knitting.left, motif, times)
   claim if fails { fails Refusal.marker_in_the_way(_) }
   claim knitting.keeps_order_of(old knitting)
 
+  spec before = knitting.left
   for repeat in 0..times {
-    invariant has_lost(knitting.left, old knitting.left, repeat * taken_by(motif))
+    invariant has_lost(knitting.left, before, repeat * taken_by(motif))
+    invariant repeats_are_clear(before, motif, repeat)
     invariant knitting.keeps_order_of(old knitting)
 
+    spec motif_start = repeat * taken_by(motif)
     for at, run in motif {
-      invariant has_lost(
-        knitting.left,
-        old knitting.left,
-        repeat * taken_by(motif) + taken_by(motif[..at]),
-      )
+      invariant has_lost(knitting.left, before, motif_start + taken_by(motif[..at]))
+      invariant runs_are_clear(before, motif_start, motif, at)
       invariant knitting.keeps_order_of(old knitting)
 
+      spec run_start = motif_start + taken_by(motif[..at])
       for done in 0..run.times {
-        invariant has_lost(
-          knitting.left,
-          old knitting.left,
-          repeat * taken_by(motif) + taken_by(motif[..at]) + done * run.kind.takes,
-        )
+        invariant has_lost(knitting.left, before, run_start + done * run.kind.takes)
+        invariant stitches_are_clear(before, run_start, run.kind, done)
         invariant knitting.keeps_order_of(old knitting)
 
-        knitting.work(run.kind) catch e { fail Refusal.marker_in_the_way(e.marker) }
+        proof needles.is_inside_still(
+          before,
+          knitting.left,
+          run_start + done * run.kind.takes,
+          run.kind.takes,
+        )
+        knitting.work(run.kind) catch e {
+          prove not stitches_are_clear(before, run_start, run.kind, run.times)
+          prove not runs_are_clear(before, motif_start, motif, motif.size)
+          fail Refusal.marker_in_the_way(e.marker)
+        }
       }
     }
   }

@@ -104,6 +104,13 @@ pub spec fn has_lost(left: [Item], before: [Item], count: Int) -> Bool {
     and (left.size == before.size or before[left.size] is :stitch(_))
 }
 
+// True if a marker lies between two of the `count` stitches that follow the next `skipped` ones.
+pub spec fn has_marker_inside(left: [Item], skipped: Int, count: Int) -> Bool {
+  any at, item in left {
+    item is :marker(_) and skipped < stitch_count(left[at..]) < skipped + count
+  }
+}
+
 // What's on a holder, as it would lie on the left needle with this side of the work facing.
 pub fn Needles.held(self, name: Str) -> List<Item>? {
   holder = try @holders.get(name)
@@ -205,6 +212,7 @@ pub data MarkerInTheWay { marker: Text }
 pub fn Needles.work(edit self, kind: Kind) {
   // No stitch is ever begun without the stitches that it takes.
   proved require stitch_count(@left) >= kind.takes
+  claim fails == has_marker_inside(old @left, 0, kind.takes)
   claim if succeeds { has_lost(@left, old @left, kind.takes) }
   claim if succeeds {
     stitch_count(@right) == stitch_count(old @right) + kind.gives
@@ -213,6 +221,11 @@ pub fn Needles.work(edit self, kind: Kind) {
   claim @keeps_order_of(old self)
 
   if kind.takes > 0 { @slip_markers() }
+  proof {
+    is_inside_still(old @left, @left, 0, kind.takes)
+    if kind.takes > 0 { is_inside_if_near_tip(@left, kind.takes) }
+  }
+
   for item in reverse @left.last_items(kind.takes) {
     if item is :marker(marker) { fail MarkerInTheWay { marker: marker.value } }
   }
@@ -252,5 +265,32 @@ fn Needles.use_stitch(edit self, into: Size?) {
   match into {
     some(number) => @worked.push(Worked { number: stitch.number, into: number })
     none => @finished.push(stitch.number)
+  }
+}
+
+// Taking from the left needle doesn't change which of its other stitches a marker lies between.
+pub proof fn is_inside_still(before: [Item], left: [Item], taken: Int, count: Int) {
+  require left.is_prefix_of(before) and stitch_count(left) == stitch_count(before) - taken
+  claim has_marker_inside(left, 0, count) == has_marker_inside(before, taken, count)
+
+  prove before == left + before[left.size..]
+  prove every at in 0..left.size {
+    stitch_count(before[at..]) == stitch_count(left[at..]) + taken
+  }
+
+  prove every at in left.size..before.size { stitch_count(before[at..]) <= taken }
+}
+
+proof fn is_inside_if_near_tip(left: [Item], count: Size) {
+  require left.last() is some(:stitch(_)) and stitch_count(left) >= count
+  claim has_marker_inside(left, 0, count) == left.last_items(count).any(item => item is :marker(_))
+
+  prove every at in 0..left.size { stitch_count(left[at..]) > 0 }
+  prove every at in 0..left.size {
+    if left[at] is :marker(_) { stitch_count(left[at..]) < left.size - at }
+  }
+
+  prove every at in 0..left.size - count {
+    stitch_count(left[at..]) >= stitch_count(left.last_items(count))
   }
 }
