@@ -50,8 +50,32 @@ pub fn follow(edit knitting: Needles, action: Action) {
       and markers_in(knitting.left) == markers_in(old knitting.left)
   }
 
+  // A turn reverses the row and every holder, and the needles change hands.
   claim if succeeds and action is :turn | :end_row {
-    knitting.row() == (old knitting).row().reversed()
+    knitting.row() == (old knitting).row().reversed() and every name: Text {
+      knitting.held(name) == (old knitting).held(name).map(items => items.reversed())
+    }
+  }
+
+  claim if action is :turn { knitting.left == old knitting.right }
+  claim if succeeds and action is :end_row { knitting.right.is_empty() }
+
+  // A holder gets what lay between the tips and the rest of the row, in order.
+  claim if succeeds and action is :hold(holder, _) { knitting.has_held(holder, old knitting) }
+
+  // A rejoin puts all of it back at the left needle's tip, the way that it now faces.
+  claim if succeeds and action is :rejoin(holder) {
+    (old knitting).held(holder) is some(items)
+      and knitting.left == old knitting.left + items
+      and knitting.right == old knitting.right
+      and knitting.held(holder) is none
+  }
+
+  // Nothing else changes a holder.
+  claim every name: Text {
+    action is :turn | :end_row
+      or (action is :hold(holder, _) | :rejoin(holder) and holder == name)
+      or knitting.held(name) == (old knitting).held(name)
   }
 
   // A marker is in the knitting from when it's placed until it's removed.
@@ -294,6 +318,11 @@ fn work_motif(edit knitting: Needles, motif: [Run], times: Size) {
 fn hold_stitches(edit knitting: Needles, holder: Str, count: Size) {
   proved require stitch_count(knitting.left) >= count and not knitting.holders.has(holder)
   claim has_lost(knitting.left, old knitting.left, count)
+  claim knitting.has_held(holder, old knitting)
+  claim every name: Text {
+    knitting.places_of_marker(name) == (old knitting).places_of_marker(name)
+      and (name == holder or knitting.held(name) == (old knitting).held(name))
+  }
 
   if count > 0 { knitting.slip_markers() }
   knitting.hold(holder, start_of_last(knitting.left, count))

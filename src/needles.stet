@@ -117,6 +117,18 @@ pub fn Needles.held(self, name: Str) -> List<Item>? {
   if holder.was_turned == @is_turned { holder.items } else { holder.items.reversed() }
 }
 
+// True if the holder `name` has a piece of the row from just past the tips, with a stitch at each
+// end, and the rest of the row has closed up. Only markers have gone to the right needle.
+pub spec fn Needles.has_held(self, name: Str, before: Needles) -> Bool {
+  holder = @holders.get(name) else return false
+  holder.was_turned == @is_turned
+    and before.row() == @right + holder.items.reversed() + @left.reversed()
+    and before.right.is_prefix_of(@right)
+    and stitch_count(@right) == stitch_count(before.right)
+    and holder.items.first() is not some(:marker(_))
+    and holder.items.last() is not some(:marker(_))
+}
+
 pub fn Needles.turn(edit self) {
   claim @row() == (old self).row().reversed()
   claim every name: Text {
