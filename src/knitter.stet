@@ -44,6 +44,12 @@ pub fn follow(edit knitting: Needles, action: Action) {
     stitch_count(knitting.left) == spare
   }
 
+  // The right needle gains just the stitches that the repeats give.
+  claim if succeeds and action is :work(motif, reach) {
+    repeats_asked(old knitting.left, reach, taken_by(motif)) is some(times)
+      and stitch_count(knitting.right) == stitch_count(old knitting.right) + times * given_by(motif)
+  }
+
   // "To 2 before m" stops two stitches from the next marker, and passes no marker on the way.
   claim if succeeds and reach_of(action) is some(:before_marker(spare)) {
     distance_to_marker(knitting.left) == spare
@@ -83,6 +89,18 @@ pub fn follow(edit knitting: Needles, action: Action) {
     knitting.places_of_marker(name)
       == (old knitting).places_of_marker(name)
         + if succeeds { markers_added(old knitting, action, name) } else { 0 }
+  }
+
+  // A marker is placed, slipped or removed at the tips, and nothing else moves.
+  claim if succeeds and action is :place_marker(name) {
+    knitting.left == old knitting.left
+      and knitting.right == old knitting.right + [Item.marker(Box.of(name))]
+  }
+
+  claim if succeeds and action is :slip_marker | :remove_marker {
+    (old knitting.left).last() is some(marker)
+      and knitting.left + [marker] == old knitting.left
+      and knitting.right == old knitting.right + if action is :slip_marker { [marker] } else { [] }
   }
 
   // Working stitches keeps the markers and the other stitches in order, and leaves the holders
@@ -230,6 +248,8 @@ proof fn stops_short(before: [Item], left: [Item], spare: Size) {
 
 spec fn taken_by(motif: [Run]) -> Int { motif.sum(run => Int(run.kind.takes) * run.times) }
 
+spec fn given_by(motif: [Run]) -> Int { motif.sum(run => Int(run.kind.gives) * run.times) }
+
 // How many stitches one repeat of a motif takes.
 fn width_of(motif: [Run]) -> Size { motif.sum(run => Int(run.kind.takes) * run.times) }
 
@@ -277,6 +297,10 @@ fn work_motif(edit knitting: Needles, motif: [Run], times: Size) {
     has_lost(knitting.left, old knitting.left, times * taken_by(motif))
   }
 
+  claim if succeeds {
+    stitch_count(knitting.right) == stitch_count(old knitting.right) + times * given_by(motif)
+  }
+
   claim succeeds == repeats_are_clear(old knitting.left, motif, times)
   claim if fails { fails Refusal.marker_in_the_way(_) }
   claim knitting.keeps_order_of(old knitting)
@@ -284,18 +308,27 @@ fn work_motif(edit knitting: Needles, motif: [Run], times: Size) {
   spec before = knitting.left
   for repeat in 0..times {
     invariant has_lost(knitting.left, before, repeat * taken_by(motif))
+    invariant stitch_count(knitting.right)
+      == stitch_count(old knitting.right) + repeat * given_by(motif)
     invariant repeats_are_clear(before, motif, repeat)
     invariant knitting.keeps_order_of(old knitting)
 
     spec motif_start = repeat * taken_by(motif)
     for at, run in motif {
       invariant has_lost(knitting.left, before, motif_start + taken_by(motif[..at]))
+      invariant stitch_count(knitting.right)
+        == stitch_count(old knitting.right) + repeat * given_by(motif) + given_by(motif[..at])
       invariant runs_are_clear(before, motif_start, motif, at)
       invariant knitting.keeps_order_of(old knitting)
 
       spec run_start = motif_start + taken_by(motif[..at])
       for done in 0..run.times {
         invariant has_lost(knitting.left, before, run_start + done * run.kind.takes)
+        invariant stitch_count(knitting.right)
+          == stitch_count(old knitting.right)
+            + repeat * given_by(motif)
+            + given_by(motif[..at])
+            + done * run.kind.gives
         invariant stitches_are_clear(before, run_start, run.kind, done)
         invariant knitting.keeps_order_of(old knitting)
 
