@@ -61,6 +61,13 @@ pub fn Needles.new() -> Needles { Needles {} }
 // What's on both needles, from the start of the row to its end.
 pub spec fn Needles.row(self) -> [Item] { @right + @left.reversed() }
 
+pub fn Needles.item_at(self, at: Size) -> read Item {
+  require at < @right.size + @left.size
+  claim result == @row()[at]
+
+  if at < @right.size { @right[at] } else { @left[@left.size - 1 - (at - @right.size)] }
+}
+
 // What working stitches may do. It takes from the left needle's tip and adds to the right one's,
 // and any two stitches or markers that it spares stay in the same order.
 pub spec fn Needles.keeps_order_of(self, before: Needles) -> Bool {

@@ -1,31 +1,118 @@
 // The counts and markers that both checkers can give, and so are compared on.
-import ./needles { Item, Needles, stitch_count }
+import ./needles { Item, Needles, marker_copies, stitch_count }
 
 // Where a marker is. In the row, that's after some number of stitches, whichever needle has them.
 pub type Spot = in_row(after: Size) | on_holder(holder: Text)
 
 pub data Tally { left: Size, right: Size, holders: Map<Text, Size>, markers: Map<Text, Spot> }
 
-pub fn Tally.of(knitting: Needles) -> Tally {
-  var holders = Map<Text, Size>(), markers = Map<Text, Spot>(), passed = 0
-
-  // This reads the row from the needles, since a copy of it would take as much memory again.
-  for item in knitting.right { note(item, edit passed, edit markers) }
-  for item in reverse knitting.left { note(item, edit passed, edit markers) }
-
-  for name, holder in knitting.holders {
-    holders[name] = stitch_count(holder.items)
-    for item in holder.items {
-      if item is :marker(marker) { markers[marker.value] = :on_holder(name) }
+// True if every count and marker in the tally is right, and it leaves none out.
+pub spec fn Tally.is_true_of(self, knitting: Needles) -> Bool {
+  @left == stitches_in(knitting.left)
+    and @right == stitches_in(knitting.right)
+    and every name: Text {
+      @holders.get(name) == knitting.holders.get(name).map(holder => stitches_in(holder.items))
     }
+    and every name: Text {
+      match @markers.get(name) {
+        some(:in_row(after)) => comes_after(knitting.row(), name, after)
+        some(:on_holder(holder)) => is_on(knitting, holder, name)
+        none => knitting.places_of_marker(name) == 0
+      }
+    }
+}
+
+spec fn stitches_in(items: [Item]) -> Int { items.count(item => item is :stitch(_)) }
+
+spec fn comes_after(row: [Item], name: Str, stitches: Int) -> Bool {
+  any at, item in row {
+    item is :marker(marker) and marker.value == name and stitches_in(row[..at]) == stitches
+  }
+}
+
+spec fn is_on(knitting: Needles, holder: Str, name: Str) -> Bool {
+  knitting.holders.get(holder) is some(held) and marker_copies(held.items, name) > 0
+}
+
+pub fn Tally.of(knitting: Needles) -> Tally {
+  claim result.is_true_of(knitting)
+
+  var holders = Map<Text, Size>(), markers = markers_in_row(knitting)
+  for name, holder in knitting.holders {
+    invariant every other: Text {
+      holders.get(other)
+        == if _rest.has(other) {
+          none
+        } else {
+          knitting.holders.get(other).map(held => stitch_count(held.items))
+        }
+    }
+
+    invariant every marker: Text {
+      match markers.get(marker) {
+        some(:in_row(after)) => comes_after(knitting.row(), marker, after)
+        some(:on_holder(other)) => is_on(knitting, other, marker)
+        none => marker_copies(knitting.row(), marker) == 0
+          and every other, held in knitting.holders {
+            _rest.has(other) or marker_copies(held.items, marker) == 0
+          }
+      }
+    }
+
+    holders[name] = stitch_count(holder.items)
+    note_held(edit markers, name, holder.items)
   }
 
   Tally { left: stitch_count(knitting.left), right: stitch_count(knitting.right), holders, markers }
 }
 
-fn note(item: Item, edit passed: Int, edit markers: Map<Text, Spot>) {
-  match item {
-    :stitch(_) => passed += 1
-    :marker(marker) => markers[marker.value] = :in_row(passed)
+fn note_held(edit markers: Map<Text, Spot>, holder: Str, items: [Item]) {
+  claim every name: Text {
+    markers.get(name)
+      == if marker_copies(items, name) > 0 {
+        Spot.on_holder(holder)
+      } else {
+        (old markers).get(name)
+      }
+  }
+
+  for at, item in items {
+    invariant every name: Text {
+      markers.get(name)
+        == if marker_copies(items[..at], name) > 0 {
+          Spot.on_holder(holder)
+        } else {
+          (old markers).get(name)
+        }
+    }
+
+    if item is :marker(marker) { markers[marker.value] = :on_holder(holder) }
+  }
+}
+
+// This reads the row from the needles, since a copy of it would take as much memory again.
+fn markers_in_row(knitting: Needles) -> Map<Text, Spot> {
+  claim are_markers_of(result, knitting.row())
+
+  var markers = Map<Text, Spot>(), passed = 0
+  for at in 0..knitting.right.size + knitting.left.size {
+    invariant passed == stitches_in(knitting.row()[..at])
+    invariant are_markers_of(markers, knitting.row()[..at])
+
+    match knitting.item_at(at) {
+      :stitch(_) => passed += 1
+      :marker(marker) => markers[marker.value] = :in_row(passed)
+    }
+  }
+
+  markers
+}
+
+spec fn are_markers_of(markers: Map<Text, Spot>, row: [Item]) -> Bool {
+  every name: Text {
+    match markers.get(name) {
+      some(spot) => spot is :in_row(after) and comes_after(row, name, after)
+      none => marker_copies(row, name) == 0
+    }
   }
 }
