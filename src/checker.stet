@@ -17,14 +17,52 @@ pub fn check(text: Str) -> Outcome {
     not (knitter.follow failed _) and every Counter.follow(_, _) returned reason { reason is none }
   }
 
+  // Each instruction that's read is followed once by each checker, and then they're compared.
+  claim before Reader.next(_) {
+    knitter.follow.calls.size == Reader.next.calls.size
+      and Counter.follow.calls.size == Reader.next.calls.size
+      and Counter.tally.calls.size == Reader.next.calls.size
+  }
+
+  claim before knitter.follow(_, action) {
+    last Reader.next returned some(instruction) and instruction.action == action
+  }
+
+  claim before Counter.tally(_) { Counter.follow.calls.size == Reader.next.calls.size }
+
+  // Nothing is knitted after the older checker has had a count or a marker wrong.
+  claim before knitter.follow(knitting, _) {
+    Counter.tally never called
+      or (last Counter.tally returned counts and counts.is_true_of(knitting))
+  }
+
+  // The counts in the outcome are the older checker's own.
+  claim if succeeds {
+    Counter.tally never called
+      or (last Counter.tally returned counts and identical(counts, result.counts))
+  }
+
   // A pattern passes only if it was followed to its end, and the two agree there.
   claim if succeeds and result.stop is none {
-    last Reader.next returned none and Tally.of(result.knitting) == result.counts
+    last Reader.next returned none
+      and Tally.of(result.knitting) == result.counts
+      and result.counts.is_true_of(result.knitting)
   }
 
   // The check never stops without a cause.
   claim if succeeds and result.stop is some(Stop { refusal: none, older_refusal: none, .. }) {
-    Tally.of(result.knitting) != result.counts
+    Tally.of(result.knitting) != result.counts and not result.counts.is_true_of(result.knitting)
+  }
+
+  // It names the instruction that it stopped at, and which of the two refused it.
+  claim if succeeds and result.stop is some(stop) {
+    last Reader.next returned some(instruction) and instruction == stop.instruction
+  }
+
+  claim if succeeds and result.stop is some(stop) {
+    (stop.refusal is not none) == (knitter.follow failed _)
+      and last Counter.follow returned reason
+      and reason == stop.older_refusal
   }
 
   var reader = Reader.open(text), counter = Counter.start(), knitting = Needles.new()
@@ -37,6 +75,7 @@ pub fn check(text: Str) -> Outcome {
     refusal = try_to_follow(edit knitting, instruction.action)
     older_refusal = counter.follow(reader)
     counts = counter.tally()
+    proof tally.only_one_is_true(knitting, Tally.of(knitting), counts)
     if refusal is not none or older_refusal is not none or Tally.of(knitting) != counts {
       return Outcome { knitting, counts, stop: Stop { instruction, refusal, older_refusal } }
     }
@@ -51,6 +90,10 @@ fn try_to_follow(edit knitting: Needles, action: Action) -> Refusal? {
 pub type Verdict = sound | both_refuse | disagree
 
 pub fn Outcome.verdict(self) -> Verdict {
+  claim (result is :sound) == (@stop is none)
+  claim (result is :both_refuse)
+    == (@stop is some(Stop { refusal: some(_), older_refusal: some(_), .. }))
+
   stop = @stop else return :sound
   if stop.refusal is not none and stop.older_refusal is not none { :both_refuse } else { :disagree }
 }

@@ -13,13 +13,15 @@ pub spec fn Tally.is_true_of(self, knitting: Needles) -> Bool {
     and every name: Text {
       @holders.get(name) == knitting.holders.get(name).map(holder => stitches_in(holder.items))
     }
-    and every name: Text {
-      match @markers.get(name) {
-        some(:in_row(after)) => comes_after(knitting.row(), name, after)
-        some(:on_holder(holder)) => is_on(knitting, holder, name)
-        none => knitting.places_of_marker(name) == 0
-      }
-    }
+    and every name: Text { is_at(knitting, name, @markers.get(name)) }
+}
+
+spec fn is_at(knitting: Needles, marker: Str, spot: Spot?) -> Bool {
+  match spot {
+    some(:in_row(after)) => comes_after(knitting.row(), marker, after)
+    some(:on_holder(holder)) => is_on(knitting, holder, marker)
+    none => knitting.places_of_marker(marker) == 0
+  }
 }
 
 spec fn stitches_in(items: [Item]) -> Int { items.count(item => item is :stitch(_)) }
@@ -32,6 +34,38 @@ spec fn comes_after(row: [Item], name: Str, stitches: Int) -> Bool {
 
 spec fn is_on(knitting: Needles, holder: Str, name: Str) -> Bool {
   knitting.holders.get(holder) is some(held) and marker_copies(held.items, name) > 0
+}
+
+// So comparing another tally with a true one says whether it's true too.
+pub proof fn only_one_is_true(knitting: Needles, ours: Tally, other: Tally) {
+  require ours.is_true_of(knitting)
+  claim other.is_true_of(knitting) == (ours == other)
+
+  if other.is_true_of(knitting) {
+    prove every name: Text { ours.markers.get(name) == other.markers.get(name) } by {
+      has_one_spot(knitting, name, ours.markers.get(name), other.markers.get(name))
+    }
+  }
+}
+
+proof fn has_one_spot(knitting: Needles, name: Text, first: Spot?, second: Spot?) {
+  require is_at(knitting, name, first) and is_at(knitting, name, second)
+  claim first == second
+
+  prove knitting.places_of_marker(name) <= 1
+  prove marker_copies(knitting.row(), name)
+    == marker_copies(knitting.left, name) + marker_copies(knitting.right, name)
+  prove every _, held in knitting.holders {
+    marker_copies(held.items, name) + marker_copies(knitting.row(), name)
+      <= knitting.places_of_marker(name)
+  }
+
+  prove marker_copies(knitting.row(), name) <= knitting.places_of_marker(name)
+
+  if first is some(:in_row(after)) { prove marker_copies(knitting.row(), name) > 0 }
+  if second is some(:in_row(after)) { prove marker_copies(knitting.row(), name) > 0 }
+  if first is some(:in_row(a)) and second is some(:in_row(b)) { prove a == b }
+  if first is some(:on_holder(a)) and second is some(:on_holder(b)) { prove a == b }
 }
 
 pub fn Tally.of(knitting: Needles) -> Tally {
