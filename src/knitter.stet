@@ -2,10 +2,13 @@
 import ./needles { Item, Needles, has_lost, has_marker_inside, markers_in, stitch_count }
 import ./pattern { Action, Kind, Reach, Run }
 
+// How many stitches one repeat takes. A long enough motif can ask for more than a Size holds.
+pub type Width = i128 where 0 <= it <= 3 * u32.max_value() * Size.max_items()
+
 pub type Refusal =
   | too_few(needed: i128, available: Size)
   | too_few_before_marker(needed: Size, available: Size)
-  | uneven(width: Size, span: Size)
+  | uneven(width: Width, span: Size)
   | endless
   | no_marker_ahead
   | no_marker_at_tip
@@ -16,6 +19,9 @@ pub type Refusal =
   | unworked(count: Size)
 
 pub fn follow(edit knitting: Needles, action: Action) {
+  // The exception is for numbering more than 2^56 stitches, and memory runs out long before that.
+  claim never panics except [Needles.add_stitch]
+
   // An instruction goes ahead exactly when a knitter could follow it.
   claim succeeds == can_follow(old knitting, action)
 
@@ -250,11 +256,21 @@ spec fn taken_by(motif: [Run]) -> Int { motif.sum(run => Int(run.kind.takes) * r
 
 spec fn given_by(motif: [Run]) -> Int { motif.sum(run => Int(run.kind.gives) * run.times) }
 
-// How many stitches one repeat of a motif takes.
-fn width_of(motif: [Run]) -> Size { motif.sum(run => Int(run.kind.takes) * run.times) }
+fn width_of(motif: [Run]) -> Width {
+  claim result == taken_by(motif)
+
+  var width: i128 = 0
+  for at, run in motif {
+    invariant width == taken_by(motif[..at]) and 0 <= width <= 3 * u32.max_value() * at
+
+    width += Int(run.kind.takes) * run.times
+  }
+
+  width
+}
 
 // How many times to repeat something that takes `width` stitches.
-fn repeats(left: [Item], reach: Reach, width: Size) -> Size {
+fn repeats(left: [Item], reach: Reach, width: Width) -> Size {
   claim succeeds == (repeats_asked(left, reach, width) is not none)
   claim if succeeds { result == repeats_asked(left, reach, width) }
   claim if succeeds { result * width <= stitch_count(left) }
@@ -283,12 +299,12 @@ fn repeats(left: [Item], reach: Reach, width: Size) -> Size {
   }
 }
 
-fn repeats_across(span: Size, width: Size) -> Size {
+fn repeats_across(span: Size, width: Width) -> Size {
   claim if succeeds { result * width == span }
 
   if width == 0 { fail Refusal.endless }
   if span % width != 0 { fail Refusal.uneven(width, span) }
-  span / width
+  Int(span / width)
 }
 
 fn work_motif(edit knitting: Needles, motif: [Run], times: Size) {
@@ -363,11 +379,15 @@ fn hold_stitches(edit knitting: Needles, holder: Str, count: Size) {
 
 // Returns the index of the stitch that's `count` from the tip, so a marker beyond it is left out.
 fn start_of_last(items: [Item], count: Size) -> Size {
+  proved require stitch_count(items) >= count
+  claim never panics
   claim result <= items.size and stitch_count(items[result..]) == count
   claim result == items.size or items[result] is :stitch(_)
 
   var start = items.size, found = 0
   while found < count {
+    invariant 0 <= start <= items.size and found == stitch_count(items[start..])
+
     start -= 1
     if items[start] is :stitch(_) { found += 1 }
   }

@@ -81,3 +81,9 @@ test "every stitch, marker and refusal is a plain knitter's" (
     expect Tally.of(knitting) == plain.tally()
   }
 }
+
+test "a motif that needs more stitches than any needle could hold is refused as short" {
+  var knitting = Needles.new()
+  motif = List.filled(6_000_000, Run { kind: :k3tog, times: u32.max_value() })
+  expect follow(edit knitting, :work(motif, :times(1))) fails Refusal.too_few(_, 0)
+}

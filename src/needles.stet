@@ -208,6 +208,8 @@ pub fn Needles.remove_marker(edit self) {
 
 // Moves the next stitch or marker to the right needle.
 pub fn Needles.slip(edit self) {
+  proved require not @left.is_empty()
+  claim never panics
   claim @row() == (old self).row()
   claim @keeps_order_of(old self)
 
@@ -257,6 +259,8 @@ pub fn Needles.work(edit self, kind: Kind) {
 }
 
 fn Needles.make(edit self, kind: Kind) {
+  proved require @left.size >= kind.takes
+    and @left.last_items(kind.takes).all(item => item is :stitch(_))
   claim has_lost(@left, old @left, kind.takes)
   claim stitch_count(@right) == stitch_count(old @right) + kind.gives
   claim @keeps_order_of(old self)
@@ -278,6 +282,8 @@ fn Needles.add_stitch(edit self, kind: Kind) {
 // Works the next stitch into another, or finishes it off if there's none.
 fn Needles.use_stitch(edit self, into: Size?) {
   require if into is some(number) { number < @made }
+  proved require @left.last() is some(:stitch(_))
+  claim never panics
   claim @keeps_order_of(old self)
 
   some(:stitch(stitch)) = @left.pop() else panic("there's no stitch at the tip")
