@@ -42,3 +42,33 @@ test "it says which checker refused" {
 test "a label can't send escapes to the terminal" {
   expect not report_on("\x1b[2J: k1").contains("\x1b")
 }
+
+fn reason_for(row: Str) -> Text {
+  report_on("co 2, pm a, co 3\n{row}").lines()[1].trim_prefix("By stitches: ")
+}
+
+test reason_for {
+  "k to 4 before m"          => "it needs 4, but the marker is 3 stitches away."
+  "k2tog to m"               => "a repeat of 2 doesn't go evenly into 3 stitches."
+  "yo to end"                => "it uses no stitches, so it would never get there."
+  "k4, k to m"               => "there's no marker on the left needle."
+  "sm"                       => "there's no marker at the left needle's tip."
+  "pm a"                     => "marker a is already in the knitting."
+  "hold 1 on b, hold 1 on b" => "holder b is already in use."
+  "rejoin b"                 => "there's no holder named b."
+  "k4"                       => "the row doesn't say to turn, and has 1 stitch left on the needle."
+}
+
+test "a holder or a held marker that only one checker has is flagged" {
+  older = Tally { left: 0, right: 0, holders: Map(), markers: Map() }
+  ours = Tally {
+    ..older,
+    holders: Map.of_pairs([("b", 2)]),
+    markers: Map.of_pairs([("a", :on_holder("b"))]),
+  }
+
+  expect comparison(ours, older).lines()[3..] == [
+    "Holder b      2            not in use  <- differs",
+    "Marker a      on holder b  not in use  <- differs",
+  ]
+}
