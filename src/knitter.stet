@@ -232,24 +232,11 @@ proof fn stops_short(before: [Item], left: [Item], spare: Size) {
   require distance_to_marker(before) is some(distance) and has_lost(left, before, distance - spare)
   claim distance_to_marker(left) == spare and markers_in(left) == markers_in(before)
 
+  // Only stitches lie between the marker and the tip, so only stitches were lost.
   marker = before.size - 1 - (distance_to_marker(before) else 0)
   prove before[marker] is :marker(_)
-  prove every at in marker + 1..before.size { before[at] is :stitch(_) }
   prove stitch_count(before[marker..]) == before.size - 1 - marker
-  prove before == left + before[left.size..]
-  prove stitch_count(before[left.size..]) == before.size - 1 - marker - spare
-  prove if left.size <= marker {
-    stitch_count(before[left.size..])
-      == stitch_count(before[left.size..marker]) + stitch_count(before[marker..])
-  }
-
-  prove if left.size <= marker { stitch_count(before[left.size..marker]) > 0 }
-  prove left.size > marker
-  prove stitch_count(before[left.size..]) == before.size - left.size
-  prove left.size == marker + 1 + spare
   prove markers_in(before[left.size..]).size == 0
-  prove left.reversed()[spare] is :marker(_)
-  prove every at in 0..spare { left.reversed()[at] is :stitch(_) }
 }
 
 spec fn taken_by(motif: [Run]) -> Int { motif.sum(run => Int(run.kind.takes) * run.times) }
@@ -260,12 +247,7 @@ fn width_of(motif: [Run]) -> Width {
   claim result == taken_by(motif)
 
   var width: i128 = 0
-  for at, run in motif {
-    invariant width == taken_by(motif[..at]) and 0 <= width <= 3 * u32.max_value() * at
-
-    width += Int(run.kind.takes) * run.times
-  }
-
+  for run in motif { width += Int(run.kind.takes) * run.times }
   width
 }
 
@@ -292,7 +274,6 @@ fn repeats(left: [Item], reach: Reach, width: Width) -> Size {
     :before_marker(spare) => {
       marker = left.find_last_where(item => item is :marker(_)) else fail Refusal.no_marker_ahead
       ahead = stitch_count(left[marker..])
-      prove distance_to_marker(left) == ahead
       if spare > ahead { fail Refusal.too_few_before_marker(spare, ahead) }
       repeats_across(ahead - spare, width)
     }

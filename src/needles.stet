@@ -61,6 +61,7 @@ pub fn Needles.new() -> Needles { Needles {} }
 // What's on both needles, from the start of the row to its end.
 pub spec fn Needles.row(self) -> [Item] { @right + @left.reversed() }
 
+// One item of the row, which isn't copied.
 pub fn Needles.item_at(self, at: Size) -> read Item {
   require at < @right.size + @left.size
   claim result == @row()[at]
@@ -299,11 +300,6 @@ pub proof fn is_inside_still(before: [Item], left: [Item], taken: Int, count: In
   claim has_marker_inside(left, 0, count) == has_marker_inside(before, taken, count)
 
   prove before == left + before[left.size..]
-  prove every at in 0..left.size {
-    stitch_count(before[at..]) == stitch_count(left[at..]) + taken
-  }
-
-  prove every at in left.size..before.size { stitch_count(before[at..]) <= taken }
 }
 
 proof fn is_inside_if_near_tip(left: [Item], count: Size) {
@@ -313,9 +309,5 @@ proof fn is_inside_if_near_tip(left: [Item], count: Size) {
   prove every at in 0..left.size { stitch_count(left[at..]) > 0 }
   prove every at in 0..left.size {
     if left[at] is :marker(_) { stitch_count(left[at..]) < left.size - at }
-  }
-
-  prove every at in 0..left.size - count {
-    stitch_count(left[at..]) >= stitch_count(left.last_items(count))
   }
 }

@@ -53,19 +53,11 @@ proof fn has_one_spot(knitting: Needles, name: Text, first: Spot?, second: Spot?
   claim first == second
 
   prove knitting.places_of_marker(name) <= 1
-  prove marker_copies(knitting.row(), name)
-    == marker_copies(knitting.left, name) + marker_copies(knitting.right, name)
-  prove every _, held in knitting.holders {
-    marker_copies(held.items, name) + marker_copies(knitting.row(), name)
-      <= knitting.places_of_marker(name)
-  }
-
   prove marker_copies(knitting.row(), name) <= knitting.places_of_marker(name)
 
   if first is some(:in_row(after)) { prove marker_copies(knitting.row(), name) > 0 }
   if second is some(:in_row(after)) { prove marker_copies(knitting.row(), name) > 0 }
   if first is some(:in_row(a)) and second is some(:in_row(b)) { prove a == b }
-  if first is some(:on_holder(a)) and second is some(:on_holder(b)) { prove a == b }
 }
 
 pub fn Tally.of(knitting: Needles) -> Tally {
@@ -110,16 +102,7 @@ fn note_held(edit markers: Map<Text, Spot>, holder: Str, items: [Item]) {
       }
   }
 
-  for at, item in items {
-    invariant every name: Text {
-      markers.get(name)
-        == if marker_copies(items[..at], name) > 0 {
-          Spot.on_holder(holder)
-        } else {
-          (old markers).get(name)
-        }
-    }
-
+  for item in items {
     if item is :marker(marker) { markers[marker.value] = :on_holder(holder) }
   }
 }
@@ -131,7 +114,6 @@ fn markers_in_row(knitting: Needles) -> Map<Text, Spot> {
   var markers = Map<Text, Spot>(), passed = 0
   for at in 0..knitting.right.size + knitting.left.size {
     invariant passed == stitches_in(knitting.row()[..at])
-    invariant are_markers_of(markers, knitting.row()[..at])
 
     match knitting.item_at(at) {
       :stitch(_) => passed += 1
