@@ -11,10 +11,13 @@
 3. Turning the work reverses the order exactly, markers included, even in the middle of a row.
 4. Stitches come back from a holder in the order that they have in the fabric, with their markers.
 5. The check stops at the first count or marker on which the two checkers differ, and never passes a pattern on which they do.
+6. A marker is in exactly one place from when it's placed until it's removed. Working stitches keeps the order of the markers, and of the stitches that it doesn't use up.
+7. An instruction that a knitter could follow goes ahead.
 
 ## Other rules
 - The whole pattern is read first, so a slip of notation is reported before any mistake in the knitting.
 - Working, binding off or holding a stitch slips any markers in front of it, so `sm` is optional there. `co`, `yo` and `m1` don't.
 - A holder takes the markers between its stitches, and not those at its two ends. A held marker is compared by its holder alone, until it's rejoined.
+- `to m` works nothing if a marker is already at the left needle's tip. A repeat that takes no stitches, as in `yo to end`, is refused even with no distance to go.
 - Every line turns the work, even with empty needles. To rejoin from the other side, add a `turn`.
 - A number may be 0, as in `k0` for a small size, and at most 4,294,967,295. There's no other limit but memory, of which each stitch made takes a few dozen bytes at most: 16 on a needle, and up to 48 while it's moved or drawn.
