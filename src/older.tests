@@ -78,6 +78,11 @@ test "a slip of notation is refused, with its line" {
   panic("it was read")
 }
 
+test "instructions in front of a colon aren't passed over as a label" {
+  row = each("k9: p4", "k99, Row 2: k4", "k99Row 2: k4", "Row 1, k9: p4", "(k9, p9) x 2 (note: k4")
+  expect Reader.open("co 4\n{row}") fails Unreadable { line: 2, .. }
+}
+
 table Fragment | text: Str {
   knit         | "k"
   hold         | "hold "
