@@ -1,5 +1,5 @@
 // Instructions for tests to generate, with few names and small numbers so that they meet.
-import ./pattern { Kind }
+import ./pattern { Action, Kind, Reach, Run }
 
 pub type Few = Int where 0 <= it <= 4
 pub type Name = a | b | c
@@ -10,6 +10,14 @@ fn Extent.text(self) -> Text {
     :times(times) => "x {times}"
     :to_last(spare) => "to last {spare}"
     :before_marker(spare) => "to {spare} before m"
+  }
+}
+
+fn Extent.reach(self) -> Reach {
+  match self {
+    :times(times) => :times(u32(times))
+    :to_last(spare) => :before_end(u32(spare))
+    :before_marker(spare) => :before_marker(u32(spare))
   }
 }
 
@@ -46,6 +54,28 @@ pub fn Move.text(self) -> Text {
     :finish_row(spare) => "k to last {spare}"
   }
 }
+
+// What the move's text means, by README.md.
+pub fn Move.action(self) -> Action {
+  match self {
+    :stitches(kind, times) => :work([run(kind, times)], :times(1))
+    :motif(first, second, extent) => :work([run(first), run(second)], extent.reach())
+    :long_motif(first, times, second, extent) =>
+      :work([run(first, times), run(second)], extent.reach())
+    :to_marker => :work([run(:k)], :before_marker(0))
+    :hold(holder, count) => :hold(holder.name, :times(u32(count)))
+    :hold_to_marker(holder, spare) => :hold(holder.name, :before_marker(u32(spare)))
+    :hold_to_last(holder, spare) => :hold(holder.name, :before_end(u32(spare)))
+    :rejoin(holder) => :rejoin(holder.name)
+    :pm(marker) => :place_marker(marker.name)
+    :sm => :slip_marker
+    :rm => :remove_marker
+    :turn => :turn
+    :finish_row(spare) => :work([run(:k)], :before_end(u32(spare)))
+  }
+}
+
+fn run(kind: Kind, times: Few = 1) -> Run { Run { kind, times: u32(times) } }
 
 // Rows to begin from. Each is followed by a turn.
 pub table Opening | text: Str {

@@ -1,4 +1,5 @@
 // These tests call the real Python, in its sandbox.
+import ./moves { Move }
 import ./pattern { Action, Run }
 import ./tally { Spot }
 
@@ -81,6 +82,30 @@ test "a slip of notation is refused, with its line" {
 test "instructions in front of a colon aren't passed over as a label" {
   row = each("k9: p4", "k99, Row 2: k4", "k99Row 2: k4", "Row 1, k9: p4", "(k9, p9) x 2 (note: k4")
   expect Reader.open("co 4\n{row}") fails Unreadable { line: 2, .. }
+}
+
+type Row = List<Move> where not it.is_empty()
+
+fn written(row: Row) -> Text { row.map(move => move.text()).join(", ") }
+
+fn meaning(row: Row) -> List<Action> {
+  row.map(move => move.action()) + if row.last() is some(:turn) { [] } else { [Action.end_row] }
+}
+
+// Both checkers follow the reader, so no comparison of them can show a slip of its own.
+test "a row is read as just the instructions that were written" (row: Row) {
+  for label in ["", "Row 1: ", "3:", "Cast on: ", "Heel turn: ", "Knit row (RS, left front): "] {
+    expect actions(label + written(row)) == meaning(row)
+    expect actions((label + written(row)).upper_ascii()) == meaning(row)
+  }
+}
+
+test "no row is taken for a label" (row: Row) {
+  for rest in [":", ", Row 2:", " Row 2:", ". Row 2:", " (see note:"] {
+    for start in [written(row), "Row 1, {written(row)}", "({written(row)}) x 2"] {
+      expect Reader.open("{start}{rest} k1") fails Unreadable { line: 1, .. }
+    }
+  }
 }
 
 table Fragment | text: Str {
