@@ -13,6 +13,7 @@
 5. The check stops at the first count or marker on which the two checkers differ, and never passes a pattern on which they do.
 6. A marker is in exactly one place from when it's placed until it's removed. Working stitches keeps the order of the markers, and of the stitches that it doesn't use up.
 7. An instruction that a knitter could follow goes ahead.
+8. A row is read as just the instructions that were written, and is never passed over as a label.
 
 ## Other rules
 - The whole pattern is read first, so a slip of notation is reported before any mistake in the knitting.

@@ -59,6 +59,7 @@ test "a slip of notation is refused, with its line" {
     ("m12", `can't read "m12"`),
     ("k-1", `can't read "k-1"`),
     ("Row 1: k2: p2", `can't read "k2: p2"`),
+    ("k2, p2: k2", `"k2, p2" can't be a label, since "k2" begins an instruction`),
     ("k1,, p1", "an instruction is missing"),
     ("Row 1:", "an instruction is missing"),
     ("(k1, p1 x 2", "a bracket is never closed"),

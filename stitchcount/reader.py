@@ -45,7 +45,7 @@ def read(text):
             continue
         label, _, body = line.partition(":") if ":" in line else ("", "", line)
         try:
-            rows.append(Row(number, label.strip(), _phrases(body.removesuffix("."))))
+            rows.append(Row(number, _label(label.strip()), _phrases(body.removesuffix("."))))
         except NotationError as error:
             raise NotationError(error.reason, number) from None
     return rows
@@ -58,6 +58,15 @@ def unroll(rows):
             for repeat in range(1, phrase.times + 1):
                 for instruction in phrase.instructions:
                     yield row, repeat if phrase.times > 1 else None, instruction
+
+
+def _label(text):
+    """Refuses what may be instructions in front of a stray colon, since a label is never knitted."""
+    for part in text.split(","):
+        word = re.match(r"\W*([^\W\d]*\d*)", part)[1]
+        if _run(word) or _match("pm|sm|rm|hold|rejoin|turn", word):
+            raise NotationError(f'"{text}" can\'t be a label, since "{word}" begins an instruction')
+    return text
 
 
 def _phrases(body):
