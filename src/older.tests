@@ -53,6 +53,16 @@ test "each instruction knows where it came from" {
     == Instruction { line: 3, label: "Row 1 (RS)", text: "sm", repeat: 2, action: :slip_marker }
 }
 
+test "any kind of line break ends a row or a comment" {
+  line_break = each("\r", "\x0b", "\x0c", "\u{85}", "\u{2028}", "\u{2029}")
+  expect actions("co 4  # hem{line_break}k99") == actions("co 4\nk99")
+  expect actions("co 4{line_break}k99") == actions("co 4\nk99")
+}
+
+test "a page break doesn't shift the line numbers" {
+  expect instructions("# Page 1\n\x0cco 4")[0].line == 2
+}
+
 test "a slip of notation is refused, with its line" {
   (row, reason) = each(
     ("knit 5", `can't read "knit 5"`),
