@@ -13,10 +13,11 @@
 5. The check stops at the first count or marker on which the two checkers differ, and never passes a pattern on which they do.
 6. A marker is in exactly one place from when it's placed until it's removed. Working stitches keeps the order of the markers, and of the stitches that it doesn't use up.
 7. An instruction that a knitter could follow goes ahead.
-8. A row is read as just the instructions that were written, and is never passed over as a label.
+8. A row is read as just the instructions that were written, and is never passed over as a label or as part of the comment above it.
 
 ## Other rules
 - The whole pattern is read first, so a slip of notation is reported before any mistake in the knitting.
+- A word processor's line break or page break ends a row too, but only CR and LF count toward a line's number.
 - Working, binding off or holding a stitch slips any markers in front of it, so `sm` is optional there. `co`, `yo` and `m1` don't.
 - A holder takes the markers between its stitches, and not those at its two ends. A held marker is compared by its holder alone, until it's rejoined.
 - `to m` works nothing if a marker is already at the left needle's tip. A repeat that takes no stitches, as in `yo to end`, is refused even with no distance to go.

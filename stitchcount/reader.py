@@ -39,7 +39,7 @@ class Row(NamedTuple):
 def read(text):
     """Returns a pattern's rows, or raises NotationError for the first that can't be read."""
     rows = []
-    for number, line in enumerate(re.split(r"\r\n|\r|\n", text.removeprefix("\ufeff")), 1):
+    for number, line in _lines(text.removeprefix("\ufeff")):
         line = " ".join(line.partition("#")[0].split())
         if not line:
             continue
@@ -58,6 +58,13 @@ def unroll(rows):
             for repeat in range(1, phrase.times + 1):
                 for instruction in phrase.instructions:
                     yield row, repeat if phrase.times > 1 else None, instruction
+
+
+def _lines(text):
+    """Yields (number, line). Any line break ends a line, but only those that a text editor counts are numbered."""
+    for number, paragraph in enumerate(re.split(r"\r\n|\r|\n", text), 1):
+        for line in paragraph.splitlines():
+            yield number, line
 
 
 def _label(text):
