@@ -39,6 +39,12 @@ test "it says which checker refused" {
     == ["By stitches: it can be followed.", "By counts: no marker ahead."]
 }
 
+test "the counts are reported even if they run far past what a needle could hold" {
+  report = report_on("co 9999, pm a, co 1\n(k2tog{", co 4294967295".repeat(4000)}) to end")
+  expect report.lines()[1] == "By stitches: marker a is in the middle of a decrease."
+  expect report.contains(" 85899345900005000  <- differs")
+}
+
 test "a label can't send escapes to the terminal" {
   expect not report_on("\x1b[2J: k1").contains("\x1b")
 }
