@@ -170,3 +170,13 @@ test "a marker's number follows increases, decreases, holders and turns" {
 test "it refuses an instruction that's short of stitches, and keeps its counts" {
   expect count("co 4\nk2tog x 3") == (count("co 4").0, "needs 6, has 4")
 }
+
+// The counts use no memory for a stitch, so nothing keeps them within a Size, or an Int.
+test "the counts and markers arrive exactly, however large the numbers" (cast: u32, times: u32) {
+  (counts, refusal) = count("(co {cast}, co {cast}) x {times}, pm a, turn, co {cast} x {times}")
+  made = i128(cast) * times
+  expect refusal == if made > 0 { "{2 * made} left unworked" } else { none }
+  expect counts.left == 2 * made and counts.right == made
+  expect counts.markers["a"] is :in_row(after) and after == made
+  expect count("co {cast} x {times}\nhold to end on b").0.holders["b"] == made
+}
