@@ -1,7 +1,7 @@
 // Draws the needles as a knitter holds them, so the row starts at the right.
 import ./needles { Item, Needles }
 import ./pattern { Kind }
-import ./tally { Tally }
+import ./tally { Count, Tally }
 
 // A long run of stitches is drawn as this many at each end, and a count of the rest.
 const shown_at_ends = 5
@@ -67,7 +67,7 @@ fn symbol(item: Item) -> Text {
 }
 
 fn by_counts(counts: Tally) -> Picture {
-  var markers = List<(Int, Text)>()
+  var markers = List<(Count, Text)>()
   for name, spot in counts.markers {
     if spot is :in_row(after) { markers.push((after, name)) }
   }
@@ -83,7 +83,7 @@ fn by_counts(counts: Tally) -> Picture {
 }
 
 // Draws the row from the place `from` back to the place `to`, as counts between markers.
-fn counted(markers: [(Int, Text)], from: Int, to: Int) -> Text {
+fn counted(markers: [(Count, Text)], from: Count, to: Count) -> Text {
   var text = "", place = from
   for (after, name) in markers {
     if place != after { text.add("({place - after})") }

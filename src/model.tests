@@ -85,7 +85,7 @@ fn Model.obey(edit self, action: Action) {
     }
     :turn => @turn()
     :end_row => {
-      if @tally().left > 0 { fail Refusal.unworked(@tally().left) }
+      if @tally().left > 0 { fail Refusal.unworked(Int(@tally().left)) }
       @tips = @row.size
       @turn()
     }

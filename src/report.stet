@@ -27,8 +27,8 @@ pub fn describe(outcome: Outcome) -> Text {
 fn account(knitting: Needles) -> Text {
   counts = Tally.of(knitting)
   places = [
-    "{(counts.left + counts.right).with_commas()} on the needles",
-    "{counts.holders.values().sum().with_commas()} on holders",
+    "{Int(counts.left + counts.right).with_commas()} on the needles",
+    "{Int(counts.holders.values().sum()).with_commas()} on holders",
     "{knitting.worked.size.with_commas()} worked into others",
     "{knitting.finished.size.with_commas()} finished off",
   ]

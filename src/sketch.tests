@@ -60,7 +60,7 @@ fn shortened(run: Str) -> Text {
 // Walks the row from its end to its start.
 fn by_counts(counts: Tally) -> Text {
   var text = "", passed = 0
-  for place in reverse 0..=counts.left + counts.right {
+  for place in reverse 0..=Int(counts.left + counts.right) {
     here = counts.markers.keys().filter(name => counts.markers[name] == :in_row(place))
     markers = here.sorted().reversed().map(name => "[{name}]").join("")
     if passed > 0 and (here.size > 0 or place == counts.right or place == 0) {

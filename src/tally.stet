@@ -1,10 +1,13 @@
 // The counts and markers that both checkers can give, and so are compared on.
 import ./needles { Item, Needles, marker_copies, stitch_count }
 
-// Where a marker is. In the row, that's after some number of stitches, whichever needle has them.
-pub type Spot = in_row(after: Size) | on_holder(holder: Text)
+// The older checker uses no memory for a stitch, so it can count far more than a Size holds.
+pub type Count = i128 where it >= 0
 
-pub data Tally { left: Size, right: Size, holders: Map<Text, Size>, markers: Map<Text, Spot> }
+// Where a marker is. In the row, that's after some number of stitches, whichever needle has them.
+pub type Spot = in_row(after: Count) | on_holder(holder: Text)
+
+pub data Tally { left: Count, right: Count, holders: Map<Text, Count>, markers: Map<Text, Spot> }
 
 // True if every count and marker in the tally is right, and it leaves none out.
 pub spec fn Tally.is_true_of(self, knitting: Needles) -> Bool {
@@ -63,7 +66,7 @@ proof fn has_one_spot(knitting: Needles, name: Text, first: Spot?, second: Spot?
 pub fn Tally.of(knitting: Needles) -> Tally {
   claim result.is_true_of(knitting)
 
-  var holders = Map<Text, Size>(), markers = markers_in_row(knitting)
+  var holders = Map<Text, Count>(), markers = markers_in_row(knitting)
   for name, holder in knitting.holders {
     invariant every other: Text {
       holders.get(other)
