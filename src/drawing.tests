@@ -14,6 +14,11 @@ test "both pairs of needles are drawn with their tips aligned" {
   ]
 }
 
+test "the tips are aligned when a marker's name has wide characters" {
+  expect lines("co 1, pm 袖口\nk9")[..2]
+    == ["By stitches  O=u[袖口]=>  <==O", "By counts        O=(1)=> [袖口] <==O"]
+}
+
 test "the counts don't say which needle has a marker at the tips" {
   expect lines("co 1, pm a, k1")[..2]
     == ["By stitches  O==>  <=[a]u=O", "By counts    O==> [a] <=(1)=O"]
