@@ -1,4 +1,5 @@
 // Draws the needles as a knitter holds them, so the row starts at the right.
+import unicode
 import ./needles { Item, Needles }
 import ./pattern { Kind }
 import ./tally { Count, Tally }
@@ -23,11 +24,11 @@ data Picture { title: Text, left: Text, between: Text = "", right: Text }
 fn with_tips_aligned(pictures: [Picture]) -> Text {
   var text = "", width = 0
   for picture in pictures {
-    width = max(width, picture.title.size + picture.left.char_count())
+    width = max(width, picture.title.size + unicode.display_width(picture.left))
   }
 
   for picture in pictures {
-    padding = " ".repeat(width - picture.title.size - picture.left.char_count())
+    padding = " ".repeat(width - picture.title.size - unicode.display_width(picture.left))
     text.add("{picture.title}  {padding}O={picture.left}=> {picture.between} <={picture.right}=O\n")
   }
 
