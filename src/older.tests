@@ -23,6 +23,10 @@ test "stitches are read with how far they go" {
     == :work([knit, Run { kind: :yo, times: 1 }], :before_marker(2))
 }
 
+test "zeros in front of a number don't make it too large" {
+  expect actions("k00000000004") == actions("k4")
+}
+
 test "the reader knows every kind of stitch" {
   kind = each(pattern.Kind.all)
   expect actions(kind.name)[0] == :work([Run { kind, times: 1 }], :times(1))
