@@ -27,6 +27,14 @@ test "zeros in front of a number don't make it too large" {
   expect actions("k00000000004") == actions("k4")
 }
 
+test "a number is too large just when its value is" (number: u32, zeros: u8) {
+  padding = "0".repeat(zeros)
+  expect actions("k{padding}{number}")[0] == :work([Run { kind: :k, times: number }], :times(1))
+  for digits in ["{padding}{Int(number) + 4_294_967_296}", "9".repeat(5000)] {
+    expect Reader.open("k{digits}") fails Unreadable { line: 1, .. }
+  }
+}
+
 test "the reader knows every kind of stitch" {
   kind = each(pattern.Kind.all)
   expect actions(kind.name)[0] == :work([Run { kind, times: 1 }], :times(1))
