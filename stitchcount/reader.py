@@ -156,6 +156,7 @@ def _reach(text):
 
 
 def _number(digits):
+    digits = digits.lstrip("0") or "0"
     # The length comes first because int() refuses thousands of digits.
     if len(digits) > len(str(LARGEST_NUMBER)) or int(digits) > LARGEST_NUMBER:
         raise NotationError(f"{digits} is too large a number")
