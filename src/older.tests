@@ -87,6 +87,7 @@ test "a slip of notation is refused, with its line" {
     ("(k1, p1 x 2", "a bracket is never closed"),
     ("k1, p1) x 2", "a bracket is closed but was never opened"),
     ("((k1) x 2) x 2", "brackets can't go inside brackets"),
+    ("(k1) x 2 (p1) x 2", `can't tell how often to repeat "(k1) x 2 (p1) x 2"`),
     ("(k1, p1)", `can't tell how often to repeat "(k1, p1)"`),
     (
       "(sm) to end",
