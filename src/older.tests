@@ -132,6 +132,16 @@ test "no row is taken for a label" (row: Row) {
   }
 }
 
+test "a missing comma is refused, and its neighbors are quoted" (first: Move, second: Move) {
+  text = "{first.text()} {second.text()}"
+  _ = Reader.open("k1, {text}, k1") catch e {
+    expect e.reason.contains("\"{text}\"")
+    return
+  }
+
+  panic("it was read")
+}
+
 table Fragment | text: Str {
   knit         | "k"
   hold         | "hold "
