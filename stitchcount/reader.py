@@ -101,7 +101,7 @@ def _split(text):
 
 
 def _phrase(text):
-    found = _match(r"\((.*)\) ?(.*)", text)
+    found = _match(r"\(([^)]*)\) ?(.*)", text)
     if not found:
         return Phrase([_instruction(text)])
 
