@@ -12,6 +12,10 @@ pub data Stop { instruction: Instruction, refusal: Refusal?, older_refusal: Text
 pub data Outcome { knitting: Needles, counts: Tally, stop: Stop? }
 
 pub fn check(text: Str) -> Outcome {
+  // The reader gets the whole pattern, once, and the check fails only if that does.
+  claim before Reader.open(opened) { opened == text and Reader.open never called }
+  claim fails == (Reader.open failed _)
+
   // Nothing is knitted after either checker has refused an instruction.
   claim before Reader.next(_) {
     not (knitter.follow failed _) and every Counter.follow(_, _) returned reason { reason is none }

@@ -2,7 +2,7 @@
 import cli
 import io
 import system
-import ./checker { Verdict }
+import ./checker { Stop, Verdict }
 import ./report
 
 // Checks a knitting pattern stitch by stitch, beside the older checker's counts, and draws the
@@ -25,6 +25,17 @@ fn complain(message: Str) -> u8 {
 }
 
 fn main() -> u8 {
+  // The exit code gives the verdict just when a report has been written.
+  claim if result != 2 {
+    io.write_stdout returned _ and last checker.check returned outcome and match outcome.stop {
+      none => result == 0
+      some(Stop { refusal: some(_), older_refusal: some(_), .. }) => result == 1
+      else => result == 3
+    }
+  }
+
+  claim if io.write_stdout returned _ { result != 2 }
+
   options = cli.read<Options>("stitches") catch e { return cli.report(e) }
   bytes = io.reader_or_stdin(options.pattern?.path()).read_all() catch e { return complain("{e}") }
   text = bytes.utf8() else return complain("the pattern isn't UTF-8 text")
