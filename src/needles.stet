@@ -211,7 +211,7 @@ pub fn Needles.remove_marker(edit self) {
 pub fn Needles.slip(edit self) {
   proved require not @left.is_empty()
   claim never panics
-  claim @row() == (old self).row()
+  claim @row() == (old self).row() and @left.size == old @left.size - 1
   claim @keeps_order_of(old self)
 
   item = @left.pop() else panic("there's nothing to slip")
@@ -222,6 +222,7 @@ pub fn Needles.slip_markers(edit self) {
   claim @row() == (old self).row()
   claim stitch_count(@left) == stitch_count(old @left)
   claim stitch_count(@right) == stitch_count(old @right)
+  claim @made == old @made and @finished == old @finished
   claim @next_marker() is none
   claim @keeps_order_of(old self)
 
@@ -238,6 +239,12 @@ pub fn Needles.work(edit self, kind: Kind) {
   claim if succeeds { has_lost(@left, old @left, kind.takes) }
   claim if succeeds {
     stitch_count(@right) == stitch_count(old @right) + kind.gives
+  }
+
+  // Only a bind-off finishes a stitch, and a slipped one is neither used up nor made again.
+  claim if succeeds {
+    @finished.size == old @finished.size + Int(kind is :bo)
+      and @made == old @made + if kind is :sl { 0 } else { kind.gives }
   }
 
   claim @keeps_order_of(old self)
@@ -264,6 +271,8 @@ fn Needles.make(edit self, kind: Kind) {
     and @left.last_items(kind.takes).all(item => item is :stitch(_))
   claim has_lost(@left, old @left, kind.takes)
   claim stitch_count(@right) == stitch_count(old @right) + kind.gives
+  claim @made == old @made + kind.gives
+  claim @finished.size == old @finished.size + if kind.gives == 0 { kind.takes } else { 0 }
   claim @keeps_order_of(old self)
 
   into = @made
