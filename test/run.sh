@@ -19,3 +19,9 @@ code=0
 test "$code" = 1
 grep -qF 'Line 1002, Last row, at "bo 1001"' out
 grep -qF 'O=nn[a]nnnnn(986)nnnnn[b]nn=>' out
+
+# A report that can't be written gives no verdict.
+code=0
+echo 'co 3' | "$PROGRAM" >&- 2> err || code=$?
+test "$code" = 2
+grep -qF 'the report was lost' err
