@@ -4,6 +4,10 @@
 - **Where should the two checkers disagree?** SPEC.md has the older one written here, and doesn't say what it gets wrong. It has no planted bugs. It knows a marker only as a number, and README.md lists the three things that this hides from it.
 - **Is this the magazine's notation?** SPEC.md gives none, so README.md defines one, for flat knitting in one size.
 - **Does `bo 3` use three stitches or four?** Three. The loop that a knitter would be left with counts as the first stitch of the next instruction. Some house styles count it the other way.
+- **Should `Rows 1-4:` be knitted four times?** A label means nothing, so the line is knitted once, and `co 4` followed by `Rows 1-4: bo 2, k to end` passes. It could be repeated, or refused.
+- **Should `k to end` pass when there are no stitches?** It does, since it needs none, so a forgotten cast-on or `rejoin` can go unnoticed. So does `m1` with no stitch beside it. Refusing a repeat that works nothing would also refuse a small size that has none to work.
+- **Should markers be compared more closely?** They aren't compared on their place along a holder, or on which needle has one that's at the tips. Such a difference only stops the check when it changes a count or a place in the row, or makes one checker refuse. That may be rows later, or never.
+- **How large can a pattern be?** There's no limit, so a mistyped `co 4000000000` asks for 64 GB, and `(turn) x 4000000000` takes hours. With a figure from the magazine, both could be refused at their line.
 
 ## Rules that must always hold
 1. No stitch is lost or counted twice. Every stitch made is in exactly one place: on a needle, on a holder, worked into another stitch or finished off.
@@ -20,6 +24,8 @@
 - A word processor's line break or page break ends a row too, but only CR and LF count toward a line's number.
 - Working, binding off or holding a stitch slips any markers in front of it, so `sm` is optional there. `co`, `yo` and `m1` don't.
 - A holder takes the markers between its stitches, and not those at its two ends. A held marker is compared by its holder alone, until it's rejoined.
-- `to m` works nothing if a marker is already at the left needle's tip. A repeat that takes no stitches, as in `yo to end`, is refused even with no distance to go.
+- `to m` works nothing if a marker is already at the left needle's tip, and nor does `to end` if that needle is empty. A repeat that takes no stitches, as in `yo to end`, is refused even with no distance to go.
+- Brackets that go `to end` or `to m` may hold `k4` or `k2tog x 2`, but not `k2 x 2` or another `to`.
 - Every line turns the work, even with empty needles. To rejoin from the other side, add a `turn`.
 - A number may be 0, as in `k0` for a small size, and at most 4,294,967,295. There's no other limit but memory, of which each stitch made takes a few dozen bytes at most: 16 on a needle, and up to 48 while it's moved or drawn.
+- Each instruction recounts the needles, holders and markers, so a row that's written out stitch by stitch takes time with the square of its length.
