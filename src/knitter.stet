@@ -302,6 +302,7 @@ fn work_motif(edit knitting: Needles, motif: [Run], times: Size) {
   claim if fails { fails Refusal.marker_in_the_way(_) }
   claim knitting.keeps_order_of(old knitting)
 
+  // Each loop keeps the same four facts, though the prover could find some of them by itself.
   spec before = knitting.left
   for repeat in 0..times {
     invariant has_lost(knitting.left, before, repeat * taken_by(motif))
