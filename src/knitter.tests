@@ -68,18 +68,31 @@ fn refusal_of(edit knitting: Needles, action: Action) -> Refusal? {
   none
 }
 
-// This passes over nothing, and goes on after a refusal.
-test "every stitch, marker and refusal is a plain knitter's" (
-  opening: Opening,
-  generated: List<Move>,
-) {
-  var reader = Reader.open(moves.pattern_of(opening, generated))
+// This passes over no kind of instruction, and goes on after a refusal.
+fn compare_with_plain(text: Str) {
+  var reader = Reader.open(text)
   var knitting = Needles.new(), plain = Model {}
   while reader.next() is some(instruction) {
     expect refusal_of(edit knitting, instruction.action) == plain.follow(instruction.action)
     expect Model.of(knitting) == plain
     expect Tally.of(knitting) == plain.tally()
+
+    // Increases can multiply the row again and again, and the plain knitter's time is quadratic.
+    if plain.row.size > 10_000 { break }
   }
+}
+
+test "every stitch, marker and refusal is a plain knitter's" (
+  opening: Opening,
+  generated: List<Move>,
+) {
+  compare_with_plain(moves.pattern_of(opening, generated))
+}
+
+test "a row that grows fivefold each time" {
+  text = "co 2\n" + "(yo x 3, kfb) to end\n".repeat(9)
+  expect knit(text).left.size == 3_906_250
+  compare_with_plain(text)
 }
 
 test "a motif that needs more stitches than any needle could hold is refused as short" {
