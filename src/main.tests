@@ -41,3 +41,65 @@ test "a pattern that can't be read exits with 2" with scenarios {
     expect run_command(file) == CommandResult { exit_code: 2, stderr: "stitches: {message}\n" }
   })
 }
+
+fn expect_report(input: Str, exit_code: u8, lines: [Str]) {
+  expect run_command("", input: input)
+    == CommandResult { exit_code, stdout: lines.join("\n") + "\n" }
+}
+
+fn expect_complaint(input: Str, message: Str) {
+  expect run_command("", input: input)
+    == CommandResult { exit_code: 2, stderr: "stitches: {message}\n" }
+}
+
+test "every row of a range is knitted" with scenarios {
+  with_tool(() => expect_report("co 10\nRows 1-4: k2tog, k to end\nRow 5: k6, k to end\n", 0, [
+    "The two checks agree to the end.",
+    "46 stitches made: 6 on the needles, 0 on holders, 40 worked into others, 0 finished off.",
+  ]))
+}
+
+test "a stop in a range names its row" with scenarios {
+  with_tool(() => {
+    expect_report("co 5\nSleeve rows 3–7 (garter): bo 2, k to end\n", 1, [
+      `Line 2, Sleeve rows 3–7 (garter), at "bo 2" in row 5: this can't be knitted.`,
+      "By stitches: it needs 2, but the left needle has 1 stitch.",
+      "By counts: needs 2, has 1.",
+      "",
+      "By stitches  O=v=>  <==O",
+      "By counts  O=(1)=>  <==O",
+      "Key: v k, [name] marker, (9) nine stitches. The row starts at the right.",
+      "",
+      "              By stitches  By counts",
+      "Left needle   1            1",
+      "Right needle  0            0",
+    ])
+
+    raglan = "co 4, pm a, co 3, pm b, co 4\n"
+      + "Rows 11 to 14: (k to 2 before m, k2tog, sm) x 2, k to end\n"
+    expect_report(raglan, 1, [
+      `Line 2, Rows 11 to 14, at "k to 2 before m" in repeat 2 of row 13: this can't be knitted.`,
+      "By stitches: it needs 2, but the marker is 1 stitch away.",
+      "By counts: needs 2, has 1.",
+      "",
+      "By stitches  O=vv/[a]/=>  <=[b]/v=O",
+      "By counts  O=(3)[a](1)=> [b] <=(2)=O",
+      "Key: v k, / k2tog, [name] marker, (9) nine stitches. The row starts at the right.",
+      "",
+      "              By stitches  By counts",
+      "Left needle   4            4",
+      "Right needle  2            2",
+      "Marker a      after 3      after 3",
+      "Marker b      after 2      after 2",
+    ])
+  })
+}
+
+test "a label for several rows that isn't a range exits with 2" with scenarios {
+  with_tool(
+    () => expect_complaint(
+      "co 10\nNext 2 rows: bo 3, k to end\nk7\n",
+      `line 2: can't tell which rows "Next 2 rows" means. Write the first and the last, and no other number, as in "Rows 1-4"`,
+    )
+  )
+}
