@@ -1,5 +1,5 @@
 // These tests call the real Python, in its sandbox.
-import ./moves { Move }
+import ./moves { Few, Move }
 import ./pattern { Action, Run }
 import ./tally { Spot }
 
@@ -130,6 +130,66 @@ test "no row is taken for a label" (row: Row) {
       expect Reader.open("{start}{rest} k1") fails Unreadable { line: 1, .. }
     }
   }
+}
+
+const joins: List<Text> = ["-", " - ", " -", "–", " – ", "– ", "to", " to ", " TO ", "\u{a0}to\t"]
+
+test "a range is read once for each row, however it's written" (row: Row, first: u16, more: Few) {
+  expected = actions("{written(row)}\n".repeat(more + 1))
+  for join in joins {
+    range = "{first}{join}{first + more}"
+    for label in [
+      "Rows {range}",
+      "ROWS  0{range}",
+      "Sleeve rows {range} (short rows)",
+      "Hem (rows {range})",
+    ] {
+      expect actions("{label}: {written(row)}") == expected
+    }
+  }
+}
+
+fn expect_form_of_range(label: Str) {
+  _ = Reader.open("co 4\n{label}: k4") catch e {
+    expect e.line == 2 and e.reason.ends_with(`as in "Rows 1-4"`)
+    return
+  }
+
+  panic("it was read")
+}
+
+test "no other label for several rows is guessed at" (first: u16, more: Few) {
+  last = first + more
+  for label in [
+    "Rows",
+    "Next {last} rows",
+    "{last}ROWS",
+    "Rows {first} and {last}",
+    "Rows {first}—{last}",
+  ] {
+    expect_form_of_range(label)
+  }
+
+  for join in joins {
+    range = "{first}{join}{last}"
+    for label in [
+      range,
+      "Row {range}",
+      "Arrows {range}",
+      "Size 2 rows {range}",
+      "Rows {range}, 9",
+      "Rows {range} and rows {range}",
+      "Rows {last + 1}{join}{first}",
+    ] {
+      expect_form_of_range(label)
+    }
+  }
+}
+
+test "a label that only looks like a range is one row" {
+  label =
+    each("Arrows", "Browse", "Row 3 (12 sts)", "Row 3 - RS", "Set-up row 1", "Row 2 to the neck")
+  expect actions("{label}: k4") == actions("k4")
 }
 
 test "a missing comma is refused, and its neighbors are quoted" (first: Move, second: Move) {

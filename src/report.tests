@@ -1,3 +1,5 @@
+import ./moves { Few, Move, Opening }
+
 fn report_on(text: Str) -> Text { describe(checker.check(text)) }
 
 test "a sound pattern's report accounts for every stitch" {
@@ -77,4 +79,40 @@ test "a holder or a held marker that only one checker has is flagged" {
     "Holder b      2            not in use  <- differs",
     "Marker a      on holder b  not in use  <- differs",
   ]
+}
+
+// A range gets the report of its rows written out, but for the words that say where it stopped.
+fn compare_with_written_out(opening: Opening, row: Str, first: Int, last: Int) {
+  label = "Rows {first}-{last}"
+  outcome = checker.check("{opening.text}, turn\n" + "{row}\n".repeat(last - first + 1))
+  var expected = describe(outcome)
+  if outcome.stop is some(Stop { instruction, .. }) {
+    repeat = instruction.repeat.map(number => "repeat {number} of ") else ""
+    row_number = first + instruction.line - 2
+    expected = expected.replace(
+      place(instruction),
+      "Line 2, {label}, at \"{instruction.text}\" in {repeat}row {row_number}",
+    )
+  }
+
+  expect report_on("{opening.text}, turn\n{label}: {row}") == expected
+}
+
+test "a range gets the verdict, counts and drawing of its rows written out" (
+  opening: Opening,
+  one: Move,
+  other: Move,
+  first: u8,
+  more: Few,
+) {
+  for start in [
+    one.text(),
+    "{one.text()}, {other.text()}",
+    "(k1, turn) x 2, {other.text()}",
+    "(k to 1 before m, bo 1, sm) x 2",
+  ] {
+    for ending in ["", ", k to end", ", turn"] {
+      compare_with_written_out(opening, start + ending, first, first + more)
+    }
+  }
 }
