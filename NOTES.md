@@ -4,7 +4,7 @@
 - **Where should the two checkers disagree?** SPEC.md has the older one written here, and doesn't say what it gets wrong. It has no planted bugs. It knows a marker only as a number, and README.md lists the three things that this hides from it.
 - **Is this the magazine's notation?** SPEC.md gives none, so README.md defines one, for flat knitting in one size.
 - **Does `bo 3` use three stitches or four?** Three. The loop that a knitter would be left with counts as the first stitch of the next instruction. Some house styles count it the other way.
-- **Should `Rows 1-4:` be knitted four times?** A label means nothing, so the line is knitted once, and `co 4` followed by `Rows 1-4: bo 2, k to end` passes. It could be repeated, or refused.
+- **Should more labels be refused as meaning several rows?** One without the word `rows`, or two numbers joined by a hyphen, an en dash or `to`, is knitted once. So are `Row 1—4` with an em dash, `Row 1 to row 4`, `Row 2 and 4` and `Row 1 (4 times)`, which can pass a pattern wrongly.
 - **Should `k to end` pass when there are no stitches?** It does, since it needs none, so a forgotten cast-on or `rejoin` can go unnoticed. So does `m1` with no stitch beside it. Refusing a repeat that works nothing would also refuse a small size that has none to work.
 - **Should markers be compared more closely?** They aren't compared on their place along a holder, or on which needle has one that's at the tips. Such a difference only stops the check when it changes a count or a place in the row, or makes one checker refuse. That may be rows later, or never.
 - **How large can a pattern be?** There's no limit, so a mistyped `co 4000000000` asks for 64 GB, and `(turn) x 4000000000` takes hours. With a figure from the magazine, both could be refused at their line.

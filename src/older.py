@@ -21,8 +21,8 @@ class Reader:
         following = next(self.instructions, None)
         if following is None:
             return None
-        row, repeat, self.latest = following
-        return Instruction(row.line, row.label, self.latest.text, repeat, action_of(self.latest))
+        row, number, repeat, self.latest = following
+        return Instruction(row.line, row.label, self.latest.text, number, repeat, action_of(self.latest))
 
 
 class Counter:

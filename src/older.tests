@@ -61,8 +61,14 @@ test "a row ends by itself unless it ends with a turn" {
 test "each instruction knows where it came from" {
   read = instructions("\u{feff}# A yoke\r\n\r\nRow 1 (RS): (k  to m, sm) x 2  # twice\r\n")
   expect read.map(instruction => instruction.text) == ["k to m", "sm", "k to m", "sm", "end of row"]
-  expect read[3]
-    == Instruction { line: 3, label: "Row 1 (RS)", text: "sm", repeat: 2, action: :slip_marker }
+  expect read[3] == Instruction {
+    line: 3,
+    label: "Row 1 (RS)",
+    text: "sm",
+    row: none,
+    repeat: 2,
+    action: :slip_marker,
+  }
 }
 
 test "any kind of line break ends a row or a comment" {

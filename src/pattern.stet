@@ -37,6 +37,7 @@ pub data Instruction {
   line: Size,
   label: Text,    // such as "Row 3", or empty
   text: Text,     // as the pattern words it
+  row: Size?,     // which row this is, if the label has a range of them
   repeat: Size?,  // which time through its brackets this is, from 1
   action: Action,
 }

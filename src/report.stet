@@ -39,7 +39,13 @@ fn place(instruction: Instruction) -> Text {
   var text = "Line {instruction.line}"
   if not instruction.label.is_empty() { text.add(", {instruction.label}") }
   text.add(", at \"{instruction.text}\"")
-  if instruction.repeat is some(repeat) { text.add(" in repeat {repeat}") }
+  match (instruction.repeat, instruction.row) {
+    (some(repeat), some(row)) => text.add(" in repeat {repeat} of row {row}")
+    (some(repeat), none) => text.add(" in repeat {repeat}")
+    (none, some(row)) => text.add(" in row {row}")
+    (none, none) => {}
+  }
+
   printf.replace_control_chars(text)
 }
 

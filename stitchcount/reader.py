@@ -6,6 +6,9 @@ LARGEST_NUMBER = 2**32 - 1
 
 NUMBER = r"([0-9]+)"
 NAME = r"(\w[\w-]*)"
+LETTER = r"[^\W\d_]"
+ROWS = f"(?<!{LETTER})rows(?!{LETTER})"
+THROUGH = " ?(?:-|\N{EN DASH}|to) ?"
 
 
 class NotationError(Exception):
@@ -33,6 +36,7 @@ class Phrase(NamedTuple):
 class Row(NamedTuple):
     line: int
     label: str
+    numbers: range | None  # the rows that it stands for, if its label has a range
     phrases: list
 
 
@@ -45,19 +49,24 @@ def read(text):
             continue
         label, _, body = line.partition(":") if ":" in line else ("", "", line)
         try:
-            rows.append(Row(number, _label(label.strip()), _phrases(body.removesuffix("."))))
+            label = _label(label.strip())
+            rows.append(Row(number, label, _row_numbers(label), _phrases(body.removesuffix("."))))
         except NotationError as error:
             raise NotationError(error.reason, number) from None
     return rows
 
 
 def unroll(rows):
-    """Yields (row, repeat, instruction) in knitting order. `repeat` is None outside a repeat."""
+    """Yields (row, number, repeat, instruction) in knitting order.
+
+    `number` is None outside a range of rows, and `repeat` is None outside a repeat.
+    """
     for row in rows:
-        for phrase in row.phrases:
-            for repeat in range(1, phrase.times + 1):
-                for instruction in phrase.instructions:
-                    yield row, repeat if phrase.times > 1 else None, instruction
+        for number in row.numbers or [None]:
+            for phrase in row.phrases:
+                for repeat in range(1, phrase.times + 1):
+                    for instruction in phrase.instructions:
+                        yield row, number, repeat if phrase.times > 1 else None, instruction
 
 
 def _lines(text):
@@ -74,6 +83,22 @@ def _label(text):
         if _run(word) or _match("pm|sm|rm|hold|rejoin|turn", word):
             raise NotationError(f'"{text}" can\'t be a label, since "{word}" begins an instruction')
     return text
+
+
+def _row_numbers(label):
+    """Returns the rows of a label such as "Rows 1-4", or None if it's a label for one row."""
+    words = label.lower()
+    if not re.search(rf"{ROWS}|\d{THROUGH}\d", words):
+        return None
+
+    form = 'Write the first and the last, and no other number, as in "Rows 1-4"'
+    found = re.fullmatch(rf"\D*{ROWS} {NUMBER}{THROUGH}{NUMBER}\D*", words)
+    if not found:
+        raise NotationError(f'can\'t tell which rows "{label}" means. {form}')
+    first, last = _number(found[1]), _number(found[2])
+    if first > last:
+        raise NotationError(f'the rows of "{label}" run backwards. {form}')
+    return range(first, last + 1)
 
 
 def _phrases(body):
