@@ -103,3 +103,38 @@ test "a label for several rows that isn't a range exits with 2" with scenarios {
     )
   )
 }
+
+test "a forgotten rejoin is refused" with scenarios {
+  input = "co 8\nRow 1: k4, hold 4 on left\nRow 2: bo to end\nRow 3: k to end\n"
+  with_tool(() => expect_report(input, 1, [
+    `Line 4, Row 3, at "k to end": this can't be knitted.`,
+    "By stitches: there are no stitches on the needles.",
+    "By counts: no stitches.",
+    "",
+    "By stitches  O==>  <==O",
+    "By counts    O==>  <==O",
+    "Holder left  |=uuuu=|",
+    "Key: u co, [name] marker, (9) nine stitches. The row starts at the right.",
+    "",
+    "              By stitches  By counts",
+    "Left needle   0            0",
+    "Right needle  0            0",
+    "Holder left   4            4",
+  ]))
+}
+
+test "a forgotten cast-on is refused" with scenarios {
+  with_tool(() => expect_report("Row 1: k0, m1, k to end\n", 1, [
+    `Line 1, Row 1, at "m1": this can't be knitted.`,
+    "By stitches: there are no stitches on the needles.",
+    "By counts: no stitches.",
+    "",
+    "By stitches  O==>  <==O",
+    "By counts    O==>  <==O",
+    "Key: [name] marker, (9) nine stitches. The row starts at the right.",
+    "",
+    "              By stitches  By counts",
+    "Left needle   0            0",
+    "Right needle  0            0",
+  ]))
+}
