@@ -174,3 +174,29 @@ test "touching markers, with any three instructions at them" {
     }
   }
 }
+
+// Ways to come to an instruction with no stitch on either needle.
+const bare_starts: List<Text> = [
+  "",
+  "pm a, ",
+  "pm a\n",
+  "co 2\nbo 2, ",
+  "pm a, co 2\nhold 2 on a, ",
+  "co 1, pm a, co 1\nhold 2 on a, turn\nturn\n",
+]
+
+test "on bare needles, nothing goes along the row, and only a cast-on makes the first stitch" (
+  move: Move,
+) {
+  for start in bare_starts {
+    first_made = check("{start}turn").knitting.made
+    outcome = checked("{start}{move.text()}, turn")
+    expect outcome.verdict() != :disagree
+    if outcome.verdict() is :sound {
+      expect not move.text().contains(" to ")
+      for item in outcome.knitting.left {
+        if item is :stitch(stitch) and stitch.number == first_made { expect stitch.kind == :co }
+      }
+    }
+  }
+}

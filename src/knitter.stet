@@ -22,8 +22,8 @@ pub fn follow(edit knitting: Needles, action: Action) {
   // The exception is for numbering more than 2^56 stitches, and memory runs out long before that.
   claim never panics except [Needles.add_stitch]
 
-  // An instruction goes ahead exactly when a knitter could follow it.
-  claim succeeds == can_follow(old knitting, action)
+  // An instruction goes ahead exactly when a knitter could follow it, and has knitting to work on.
+  claim succeeds == (can_follow(old knitting, action) and not lacks_knitting(old knitting, action))
 
   // In particular, only a marker can keep a counted instruction from stitches that are there.
   claim if action is :work(_, :times(_)) and (old knitting.left).all(item => item is :stitch(_)) {
@@ -165,6 +165,16 @@ spec fn can_follow(knitting: Needles, action: Action) -> Bool {
     :slip_marker | :remove_marker => knitting.left.last() is some(:marker(_))
     :turn => true
     :end_row => stitch_count(knitting.left) == 0
+  }
+}
+
+// True if the needles are bare, and the instruction has a "to" or its first stitch is a yo or an m1.
+spec fn lacks_knitting(knitting: Needles, action: Action) -> Bool {
+  stitch_count(knitting.left) + stitch_count(knitting.right) == 0 and match action {
+    :work(motif, :times(times)) => times > 0 and any at, run in motif {
+      run.kind is :yo | :m1 and run.times > 0 and every earlier in 0..at { motif[earlier].times == 0 }
+    }
+    else => reach_of(action) is some(:before_end(_) | :before_marker(_))
   }
 }
 
