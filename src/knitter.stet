@@ -10,6 +10,7 @@ pub type Refusal =
   | too_few_before_marker(needed: Size, available: Size)
   | uneven(width: Width, span: Size)
   | endless
+  | no_stitches
   | no_marker_ahead
   | no_marker_at_tip
   | marker_in_the_way(marker: Text)
@@ -25,9 +26,14 @@ pub fn follow(edit knitting: Needles, action: Action) {
   // An instruction goes ahead exactly when a knitter could follow it, and has knitting to work on.
   claim succeeds == (can_follow(old knitting, action) and not lacks_knitting(old knitting, action))
 
-  // In particular, only a marker can keep a counted instruction from stitches that are there.
+  // Bare needles are the reason only when there's no other.
+  claim (fails Refusal.no_stitches)
+    == (can_follow(old knitting, action) and lacks_knitting(old knitting, action))
+
+  // Otherwise, only a marker can keep a counted instruction from stitches that are there.
   claim if action is :work(_, :times(_)) and (old knitting.left).all(item => item is :stitch(_)) {
-    succeeds == (needed_by(action) <= old knitting.left.size)
+    succeeds
+      == (needed_by(action) <= old knitting.left.size and not lacks_knitting(old knitting, action))
   }
 
   // An instruction is refused as short exactly when it is.
@@ -115,7 +121,10 @@ pub fn follow(edit knitting: Needles, action: Action) {
 
   match action {
     :work(motif, reach) => {
-      work_motif(edit knitting, motif, repeats(knitting.left, reach, width_of(motif)))
+      times = repeats(knitting.left, reach, width_of(motif))
+      needs_knitting = reach is not :times(_) or (times > 0 and begins_with_yo_or_m1(motif))
+      if needs_knitting and knitting.is_bare() { fail Refusal.no_stitches }
+      work_motif(edit knitting, motif, times)
       proof if reach is :before_marker(spare) {
         stops_short(old knitting.left, knitting.left, spare)
       }
@@ -123,6 +132,7 @@ pub fn follow(edit knitting: Needles, action: Action) {
     :hold(holder, reach) => {
       count = repeats(knitting.left, reach, 1)
       if knitting.holders.has(holder) { fail Refusal.holder_in_use(holder) }
+      if reach is not :times(_) and knitting.is_bare() { fail Refusal.no_stitches }
       hold_stitches(edit knitting, holder, count)
       proof if reach is :before_marker(spare) {
         stops_short(old knitting.left, knitting.left, spare)
@@ -168,11 +178,14 @@ spec fn can_follow(knitting: Needles, action: Action) -> Bool {
   }
 }
 
-// True if the needles are bare, and the instruction has a "to" or its first stitch is a yo or an m1.
+// True if the needles are bare, and the instruction has a "to" or its first stitch is a yo or an
+// m1.
 spec fn lacks_knitting(knitting: Needles, action: Action) -> Bool {
   stitch_count(knitting.left) + stitch_count(knitting.right) == 0 and match action {
     :work(motif, :times(times)) => times > 0 and any at, run in motif {
-      run.kind is :yo | :m1 and run.times > 0 and every earlier in 0..at { motif[earlier].times == 0 }
+      run.kind is :yo | :m1
+        and run.times > 0
+        and every earlier in 0..at { motif[earlier].times == 0 }
     }
     else => reach_of(action) is some(:before_end(_) | :before_marker(_))
   }
@@ -259,6 +272,10 @@ fn width_of(motif: [Run]) -> Width {
   var width: i128 = 0
   for run in motif { width += Int(run.kind.takes) * run.times }
   width
+}
+
+fn begins_with_yo_or_m1(motif: [Run]) -> Bool {
+  motif.first_where(run => run.times > 0) is some(first) and first.kind is :yo | :m1
 }
 
 // How many times to repeat something that takes `width` stitches.

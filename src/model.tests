@@ -59,13 +59,15 @@ fn Model.obey(edit self, action: Action) {
   match action {
     :work(motif, reach) => {
       kinds = motif.flat_map(run => List.filled(run.times, run.kind))
-      for _ in 0..@repeats(reach, kinds.sum(kind => takes_and_gives(kind).0)) {
-        for kind in kinds { @work(kind) }
-      }
+      times = @repeats(reach, kinds.sum(kind => takes_and_gives(kind).0))
+      written_out = List.filled(times, kinds).flat_map(repeat => repeat)
+      @refuse_if_bare(reach, written_out)
+      for kind in written_out { @work(kind) }
     }
     :hold(name, reach) => {
       count = @repeats(reach, 1)
       if @holders.has(name) { fail Refusal.holder_in_use(name) }
+      @refuse_if_bare(reach, [])
       if count > 0 { @pass_markers() }
       var held = List<Piece>()
       while stitches(held) < count { held.push(@row.remove(@tips)) }
@@ -113,6 +115,12 @@ fn Model.repeats(self, reach: Reach, width: Size) -> Size {
   if width == 0 { fail Refusal.endless }
   if span % width > 0 { fail Refusal.uneven(width, span) }
   span / width
+}
+
+fn Model.refuse_if_bare(self, reach: Reach, kinds: [Kind]) {
+  if stitches(@row) > 0 { return }
+  if reach is :before_end(_) | :before_marker(_) { fail Refusal.no_stitches }
+  if kinds is [:yo | :m1, ..] { fail Refusal.no_stitches }
 }
 
 fn Model.work(edit self, kind: Kind) {

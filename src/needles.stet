@@ -58,6 +58,11 @@ pub fn stitch_count(items: [Item]) -> Size { items.count(item => item is :stitch
 
 pub fn Needles.new() -> Needles { Needles {} }
 
+// True if neither needle has a stitch, whatever markers or holders there are.
+pub fn Needles.is_bare(self) -> Bool {
+  @left.all(item => item is :marker(_)) and @right.all(item => item is :marker(_))
+}
+
 // What's on both needles, from the start of the row to its end.
 pub spec fn Needles.row(self) -> [Item] { @right + @left.reversed() }
 

@@ -267,5 +267,5 @@ test "the counts and markers arrive exactly, however large the numbers" (cast: u
   expect refusal == if made > 0 { "{2 * made} left unworked" } else { none }
   expect counts.left == 2 * made and counts.right == made
   expect counts.markers["a"] is :in_row(after) and after == made
-  expect count("co {cast} x {times}\nhold to end on b").0.holders["b"] == made
+  expect count("co 1, co {cast} x {times}\nhold to end on b").0.holders["b"] == made + 1
 }

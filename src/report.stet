@@ -64,6 +64,7 @@ fn explain(refusal: Refusal) -> Text {
       "it needs {needed}, but the marker is {stitches(available)} away"
     :uneven(width, span) => "a repeat of {width} doesn't go evenly into {stitches(span)}"
     :endless => "it uses no stitches, so it would never get there"
+    :no_stitches => "there are no stitches on the needles"
     :no_marker_ahead => "there's no marker on the left needle"
     :no_marker_at_tip => "there's no marker at the left needle's tip"
     :marker_in_the_way(marker) => "marker {marker} is in the middle of a decrease"

@@ -67,6 +67,66 @@ test reason_for {
   "k4"                       => "the row doesn't say to turn, and has 1 stitch left on the needle."
 }
 
+// What the two checkers say of the end of a pattern.
+fn reasons(text: Str) -> Text {
+  stop = checker.check("{text}, turn").stop else return "it goes ahead"
+  opinions(stop)
+    .lines()
+    .map(line => line.trim_prefix("By stitches: ").trim_prefix("By counts: "))
+    .join(" / ")
+}
+
+test "both refuse a `to`, or a first stitch that's a yo or an m1, on bare needles" {
+  text = each(
+    "k to end",
+    "sl to last 0",
+    "pm a\nk to m",
+    "hold to end on a",
+    "pm a\nhold to m on b",
+    "yo",
+    "m1 x 2",
+    "(co 0, k0, yo, co 1) x 2",
+    "co 1\nbo 1, yo",
+  )
+  expect reasons(text) == "there are no stitches on the needles. / no stitches."
+}
+
+test "any other reason comes before bare needles" {
+  expect reasons("k to last 2")
+    == "it needs 2, but the left needle has 0 stitches. / needs 2, has 0."
+  expect reasons("(yo, k1) x 1")
+    == "it needs 1, but the left needle has 0 stitches. / needs 1, has 0."
+  expect reasons("k to m") == "there's no marker on the left needle. / no marker ahead."
+  expect reasons("pm a\nk to 1 before m")
+    == "it needs 1, but the marker is 0 stitches away. / needs 1, has 0."
+  expect reasons("yo to end")
+    == "it uses no stitches, so it would never get there. / the repeat never ends."
+  expect reasons("hold 0 on a, hold to end on a")
+    == "holder a is already in use. / holder a is in use."
+}
+
+test "anything else goes ahead on bare needles" {
+  text = each(
+    "co 1",
+    "co 1\nhold 1 on a, rejoin a",
+    "turn",
+    "pm a\nsm",
+    "pm a\nrm",
+    "k0",
+    "k2tog x 0",
+    "hold 0 on a",
+    "yo x 0",
+    "(m1) x 0",
+    "(yo x 0, co 1, yo) x 2",
+  )
+  expect reasons(text) == "it goes ahead"
+}
+
+test "the needles aren't bare if either has a stitch when the instruction starts" {
+  row = each("k4, k to end", "k4, hold to end on a", "k4, m1", "yo", "(bo 4, yo) x 1")
+  expect reasons("co 4\n{row}") == "it goes ahead"
+}
+
 test "a holder or a held marker that only one checker has is flagged" {
   older = Tally { left: 0, right: 0, holders: Map(), markers: Map() }
   ours = Tally {

@@ -56,6 +56,8 @@ class Counter:
     def _work(self, motif, reach):
         takes, gives = _totals(motif)
         repeats = self._repeats(reach, takes)
+        if reach[0] != "times" or (repeats and _first_kind(motif) in ("yo", "m1")):
+            self._refuse_bare_needles()
         taken, given = takes * repeats, gives * repeats
         unreached = set()
         for name, distance in self._markers_ahead().items():
@@ -72,6 +74,8 @@ class Counter:
         count = self._repeats(reach, 1)
         if holder in self.holders:
             raise CountError(f"holder {holder} is in use")
+        if reach[0] != "times":
+            self._refuse_bare_needles()
         if count:
             self.is_past_marker = self.right in self.markers.values()
         for name, distance in self._markers_ahead().items():
@@ -121,6 +125,10 @@ class Counter:
             raise CountError(f"the repeat leaves {over} over")
         return repeats
 
+    def _refuse_bare_needles(self):
+        if self.left + self.right == 0:
+            raise CountError("no stitches")
+
     def _markers_ahead(self):
         """Returns how many stitches away each marker on the left needle is."""
         nearest = self.right + 1 if self.is_past_marker else self.right
@@ -143,6 +151,10 @@ def _totals(motif):
     takes = sum(STITCHES[kind][0] * times for kind, times in motif)
     gives = sum(STITCHES[kind][1] * times for kind, times in motif)
     return takes, gives
+
+
+def _first_kind(motif):
+    return next((kind for kind, times in motif if times), None)
 
 
 def _given_before(motif, distance):
