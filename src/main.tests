@@ -138,3 +138,18 @@ test "a forgotten cast-on is refused" with scenarios {
     "Right needle  0            0",
   ]))
 }
+
+test "a pattern that would make too many stitches exits with 2" with scenarios {
+  input = "# Hem\nco 10000001\n"
+  with_tool(() => expect_complaint(input, "line 2: a pattern may make 10,000,000 stitches at most"))
+}
+
+test "too many repeats or rows can't be read" with scenarios {
+  with_tool(() => {
+    expect_complaint(
+      "co 4\nk4\n(turn) x 10001\n",
+      "line 3: brackets may be repeated 10,000 times at most",
+    )
+    expect_complaint("co 4\nRows 1-10001: k4\n", "line 2: a range may have 10,000 rows at most")
+  })
+}
