@@ -28,6 +28,8 @@ pub type Needles {
   claim every name: Text { @places_of_marker(name) <= 1 }
   // A stitch is only worked into one that was really made.
   claim every entry in @worked { entry.into < @made }
+  // No pattern can fill the memory with stitches.
+  claim @made <= 10_000_000
 
 // A kfb makes two stitches from one, and `into` is the first of them.
 pub data Worked { number: Size, into: Size }

@@ -156,12 +156,8 @@ test "a range is read once for each row, however it's written" (row: Row, first:
 }
 
 fn expect_form_of_range(label: Str) {
-  _ = Reader.open("co 4\n{label}: k4") catch e {
-    expect e.line == 2 and e.reason.ends_with(`as in "Rows 1-4"`)
-    return
-  }
-
-  panic("it was read")
+  slip = slip_in("co 4\n{label}: k4") else panic("it was read")
+  expect slip.line == 2 and slip.reason.ends_with(`as in "Rows 1-4"`)
 }
 
 test "no other label for several rows is guessed at" (first: u16, more: Few) {
@@ -196,6 +192,32 @@ test "a label that only looks like a range is one row" {
   label =
     each("Arrows", "Browse", "Row 3 (12 sts)", "Row 3 - RS", "Set-up row 1", "Row 2 to the neck")
   expect actions("{label}: k4") == actions("k4")
+}
+
+fn slip_in(text: Str) -> Unreadable? {
+  _ = Reader.open(text) catch e { return e }
+  none
+}
+
+test "brackets and ranges can be read just when they go 10,000 times at most" (
+  move: Move,
+  first: u16,
+  drawn: u32,
+) {
+  for times in [10_000, 10_001, Int(drawn) + 1, 99_999_999_999] {
+    too_many_repeats = Unreadable {
+      line: 2,
+      reason: "brackets may be repeated 10,000 times at most",
+    }
+
+    too_many_rows = Unreadable { line: 2, reason: "a range may have 10,000 rows at most" }
+    expect slip_in("k1\n({move.text()}) x {times}")
+      == if times > 10_000 { too_many_repeats } else { none }
+    expect slip_in("k1\nRows {first}-{first + times - 1}: {move.text()}")
+      == if times > 10_000 { too_many_rows } else { none }
+  }
+
+  expect slip_in("k2tog x {drawn}, k2 x {drawn}, (yo x {drawn}) x 2, (k2 x {drawn}) x 2") is none
 }
 
 test "a missing comma is refused, and its neighbors are quoted" (first: Move, second: Move) {
