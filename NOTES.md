@@ -6,7 +6,7 @@
 - **Does `bo 3` use three stitches or four?** Three. The loop that a knitter would be left with counts as the first stitch of the next instruction. Some house styles count it the other way.
 - **Should more labels be refused as meaning several rows?** One without the word `rows`, or two numbers joined by a hyphen, an en dash or `to`, is knitted once. So are `Row 1—4` with an em dash, `Row 1 to row 4`, `Row 2 and 4` and `Row 1 (4 times)`, which can pass a pattern wrongly.
 - **Should markers be compared more closely?** They aren't compared on their place along a holder, or on which needle has one that's at the tips. Such a difference only stops the check when it changes a count or a place in the row, or makes one checker refuse. That may be rows later, or never.
-- **How large can a pattern be?** There's no limit, so a mistyped `co 4000000000` asks for 64 GB, and `(turn) x 4000000000` takes hours. With a figure from the magazine, both could be refused at their line.
+- **Should a check's time be limited too?** The limits multiply, and turns and slips make no stitches. So `Rows 1-10000: (turn) x 10000` is within them, and takes about a quarter of an hour. Slipping millions of stitches for thousands of rows is as slow.
 
 ## Rules that must always hold
 1. No stitch is lost or counted twice. Every stitch made is in exactly one place: on a needle, on a holder, worked into another stitch or finished off.
@@ -15,9 +15,10 @@
 4. Stitches come back from a holder in the order that they have in the fabric, with their markers.
 5. The check stops at the first count or marker on which the two checkers differ, and never passes a pattern on which they do.
 6. A marker is in exactly one place from when it's placed until it's removed. Working stitches keeps the order of the markers, and of the stitches that it doesn't use up.
-7. An instruction that a knitter could follow goes ahead, apart from those that README.md refuses on bare needles.
+7. An instruction that a knitter could follow goes ahead, apart from those that README.md refuses on bare needles or for passing a limit.
 8. A row is read as just the instructions that were written, and is never passed over as a label or as part of the comment above it.
 9. A range of rows gets the same verdict, counts and drawing as those rows written out.
+10. No check makes more than 10,000,000 stitches, and one that stays within the limits is never stopped by them.
 
 ## Other rules
 - The whole pattern is read first, so a slip of notation is reported before any mistake in the knitting.
@@ -27,5 +28,7 @@
 - `to m` works nothing if a marker is already at the left needle's tip, and nor does `to end` if only the right needle has stitches. A repeat that takes no stitches, as in `yo to end`, is refused even with no distance to go.
 - Brackets that go `to end` or `to m` may hold `k4` or `k2tog x 2`, but not `k2 x 2` or another `to`.
 - Every line turns the work, even with empty needles. To rejoin from the other side, add a `turn`.
-- A number may be 0, as in `k0` for a small size, and at most 4,294,967,295. There's no other limit but memory, of which each stitch made takes a few dozen bytes at most: 16 on a needle, and up to 48 while it's moved or drawn.
+- A number may be 0, as in `k0` for a small size, and at most 4,294,967,295.
+- An instruction that's short, doesn't fit or starts on bare needles is refused for that, even if it's also too large. One that's too large is never begun, so a marker inside one of its decreases isn't met.
+- Each stitch made takes a few dozen bytes of memory at most: 16 on a needle, and up to 48 while it's moved or drawn.
 - Each instruction recounts the needles, holders and markers, so a row that's written out stitch by stitch takes time with the square of its length.

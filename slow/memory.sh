@@ -3,7 +3,7 @@ set -eu
 # Measures the peak memory of the built program for each stitch made, which NOTES.md limits.
 # It needs GNU time, and the gate doesn't run it: PROGRAM=out/stitches slow/memory.sh
 
-stitches=30000000
+stitches=10000000
 limit=50
 log=$(mktemp)
 trap 'rm "$log"' EXIT

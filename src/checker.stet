@@ -1,5 +1,5 @@
 // Steps the stitches and the older checker's counts through a pattern together.
-import ./knitter { Refusal }
+import ./knitter { Refusal, TooManyStitches }
 import ./needles { Needles }
 import ./older { Counter, Reader }
 import ./pattern { Action, Instruction }
@@ -11,10 +11,19 @@ pub data Stop { instruction: Instruction, refusal: Refusal?, older_refusal: Text
 // What each checker had at the stop, or at the end of the pattern if there was none.
 pub data Outcome { knitting: Needles, counts: Tally, stop: Stop? }
 
+// The line at which the pattern would make too many stitches.
+pub data TooLarge { line: Size }
+
 pub fn check(text: Str) -> Outcome {
-  // The reader gets the whole pattern, once, and the check fails only if that does.
+  // The reader gets the whole pattern, once.
   claim before Reader.open(opened) { opened == text and Reader.open never called }
-  claim fails == (Reader.open failed _)
+
+  // The check fails only if the reader does, or at the line that would make too many stitches.
+  claim fails == ((Reader.open failed _) or fails TooLarge)
+  claim (fails TooLarge) == (knitter.follow failed TooManyStitches(_))
+  claim if fails TooLarge { line } {
+    last Reader.next returned some(instruction) and instruction.line == line
+  }
 
   // Nothing is knitted after either checker has refused an instruction.
   claim before Reader.next(_) {
@@ -74,9 +83,14 @@ pub fn check(text: Str) -> Outcome {
   loop {
     // They agreed after every earlier instruction, so a difference that's found is the first.
     invariant Tally.of(knitting) == counts
+    invariant Counter.tally never called
+      or (last Counter.tally returned latest and identical(latest, counts))
 
     instruction = reader.next() else return Outcome { knitting, counts, stop: none }
-    refusal = try_to_follow(edit knitting, instruction.action)
+    refusal = try_to_follow(edit knitting, instruction.action) catch TooManyStitches(_) {
+      fail TooLarge { line: instruction.line }
+    }
+
     older_refusal = counter.follow(reader)
     counts = counter.tally()
     proof tally.only_one_is_true(knitting, Tally.of(knitting), counts)
@@ -87,7 +101,7 @@ pub fn check(text: Str) -> Outcome {
 }
 
 fn try_to_follow(edit knitting: Needles, action: Action) -> Refusal? {
-  knitter.follow(edit knitting, action) catch refusal { return refusal }
+  knitter.follow(edit knitting, action) catch Refusal(refusal) { return refusal }
   none
 }
 

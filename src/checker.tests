@@ -200,3 +200,37 @@ test "on bare needles, nothing goes along the row, and only a cast-on makes the 
     }
   }
 }
+
+fn line_past_limit(text: Str) -> Size? {
+  _ = check(text) catch TooLarge { line } { return line }
+  none
+}
+
+test "the check stops at the line that would make one stitch too many" (
+  opening: Opening,
+  move: Move,
+) {
+  start = moves.pattern_of(opening, [move])
+  before = check(start)
+  text = "{start}\nco {10_000_001 - before.knitting.made}\nk99"
+  if before.stop is none {
+    expect line_past_limit(text) == start.lines().size + 1
+  } else {
+    expect check(text).stop == before.stop
+  }
+}
+
+test "an instruction that lacks its stitches is refused for that, however large it is" {
+  expect check("co 10\nk4000000000").stop?.refusal == :too_few(4_000_000_000, 10)
+  expect check("co 3\n(k2, co 4000000000) to end").stop?.refusal == :uneven(2, 3)
+  expect check("yo x 4000000000").stop?.refusal == :no_stitches
+}
+
+test "one that has its stitches is stopped before it makes any, however large it is" {
+  row = each(
+    "co 4000000000",
+    "co 4294967295 x 4294967295",
+    "(k2tog{", co 4294967295".repeat(4000)}) to end",
+  )
+  expect check("co 9999, pm a, co 1\n{row}") fails TooLarge { line: 2 }
+}

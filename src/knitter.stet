@@ -1,5 +1,7 @@
 // Follows one instruction stitch by stitch, or says why a knitter couldn't.
-import ./needles { Item, Needles, has_lost, has_marker_inside, markers_in, stitch_count }
+import ./needles {
+  Item, Needles, has_lost, has_marker_inside, markers_in, max_stitches, stitch_count,
+}
 import ./pattern { Action, Kind, Reach, Run }
 
 // How many stitches one repeat takes. A long enough motif can ask for more than a Size holds.
@@ -19,12 +21,25 @@ pub type Refusal =
   | no_holder(holder: Text)
   | unworked(count: Size)
 
-pub fn follow(edit knitting: Needles, action: Action) {
-  // The exception is for numbering more than 2^56 stitches, and memory runs out long before that.
-  claim never panics except [Needles.add_stitch]
+// A knitter might follow the instruction, but it would pass `max_stitches`.
+pub data TooManyStitches {}
 
-  // An instruction goes ahead exactly when a knitter could follow it, and has knitting to work on.
-  claim succeeds == (can_follow(old knitting, action) and not lacks_knitting(old knitting, action))
+pub fn follow(edit knitting: Needles, action: Action) {
+  claim never panics
+
+  // An instruction goes ahead exactly when a knitter could follow it, there's knitting to work on,
+  // and it keeps within the limit.
+  claim succeeds
+    == (can_follow(old knitting, action)
+      and not lacks_knitting(old knitting, action)
+      and not passes_limit(old knitting, action))
+
+  // The limit stops just what would pass it, going by the stitches that are really made.
+  claim (fails TooManyStitches)
+    == (passes_limit(old knitting, action) and not lacks_knitting(old knitting, action))
+  claim if succeeds {
+    knitting.made == old knitting.made + stitches_to_make(old knitting, action)
+  }
 
   // Bare needles are the reason only when there's no other.
   claim (fails Refusal.no_stitches)
@@ -33,7 +48,9 @@ pub fn follow(edit knitting: Needles, action: Action) {
   // Otherwise, only a marker can keep a counted instruction from stitches that are there.
   claim if action is :work(_, :times(_)) and (old knitting.left).all(item => item is :stitch(_)) {
     succeeds
-      == (needed_by(action) <= old knitting.left.size and not lacks_knitting(old knitting, action))
+      == (needed_by(action) <= old knitting.left.size
+        and not lacks_knitting(old knitting, action)
+        and not passes_limit(old knitting, action))
   }
 
   // An instruction is refused as short exactly when it is.
@@ -44,7 +61,7 @@ pub fn follow(edit knitting: Needles, action: Action) {
       and spare > distance)
 
   // A marker in a decrease's way is only met there. Any other refusal comes before the first
-  // stitch.
+  // stitch, and so does the limit.
   claim if fails and not fails Refusal.marker_in_the_way(_) { identical(knitting, old knitting) }
 
   // One that goes ahead takes just the stitches that it asked for.
@@ -124,6 +141,8 @@ pub fn follow(edit knitting: Needles, action: Action) {
       times = repeats(knitting.left, reach, width_of(motif))
       needs_knitting = reach is not :times(_) or (times > 0 and begins_with_yo_or_m1(motif))
       if needs_knitting and knitting.is_bare() { fail Refusal.no_stitches }
+      room = max_stitches - knitting.made
+      if times > 0 and new_stitches_in(motif) > room / times { fail TooManyStitches {} }
       work_motif(edit knitting, motif, times)
       proof if reach is :before_marker(spare) {
         stops_short(old knitting.left, knitting.left, spare)
@@ -189,6 +208,16 @@ spec fn lacks_knitting(knitting: Needles, action: Action) -> Bool {
     }
     else => reach_of(action) is some(:before_end(_) | :before_marker(_))
   }
+}
+
+spec fn passes_limit(knitting: Needles, action: Action) -> Bool {
+  knitting.made + stitches_to_make(knitting, action) > 10_000_000
+}
+
+// An instruction that doesn't have the stitches that it needs would make none.
+spec fn stitches_to_make(knitting: Needles, action: Action) -> Int {
+  :work(motif, reach) = action else return 0
+  (repeats_asked(knitting.left, reach, taken_by(motif)) else 0) * made_by(motif)
 }
 
 // How many repeats of `width` stitches an instruction asks for, if they're there and fit exactly.
@@ -266,12 +295,22 @@ spec fn taken_by(motif: [Run]) -> Int { motif.sum(run => Int(run.kind.takes) * r
 
 spec fn given_by(motif: [Run]) -> Int { motif.sum(run => Int(run.kind.gives) * run.times) }
 
+spec fn made_by(motif: [Run]) -> Int { motif.sum(run => Int(run.kind.makes()) * run.times) }
+
 fn width_of(motif: [Run]) -> Width {
   claim result == taken_by(motif)
 
   var width: i128 = 0
   for run in motif { width += Int(run.kind.takes) * run.times }
   width
+}
+
+fn new_stitches_in(motif: [Run]) -> i128 {
+  claim result == made_by(motif)
+
+  var count: i128 = 0
+  for run in motif { count += Int(run.kind.makes()) * run.times }
+  count
 }
 
 fn begins_with_yo_or_m1(motif: [Run]) -> Bool {
@@ -317,6 +356,7 @@ fn repeats_across(span: Size, width: Width) -> Size {
 
 fn work_motif(edit knitting: Needles, motif: [Run], times: Size) {
   proved require stitch_count(knitting.left) >= times * taken_by(motif)
+  proved require knitting.made + times * made_by(motif) <= max_stitches
   claim if succeeds {
     has_lost(knitting.left, old knitting.left, times * taken_by(motif))
   }
@@ -325,16 +365,18 @@ fn work_motif(edit knitting: Needles, motif: [Run], times: Size) {
     stitch_count(knitting.right) == stitch_count(old knitting.right) + times * given_by(motif)
   }
 
+  claim if succeeds { knitting.made == old knitting.made + times * made_by(motif) }
   claim succeeds == repeats_are_clear(old knitting.left, motif, times)
   claim if fails { fails Refusal.marker_in_the_way(_) }
   claim knitting.keeps_order_of(old knitting)
 
-  // Each loop keeps the same four facts, though the prover could find some of them by itself.
+  // Each loop keeps the same five facts, though the prover could find some of them by itself.
   spec before = knitting.left
   for repeat in 0..times {
     invariant has_lost(knitting.left, before, repeat * taken_by(motif))
     invariant stitch_count(knitting.right)
       == stitch_count(old knitting.right) + repeat * given_by(motif)
+    invariant knitting.made == old knitting.made + repeat * made_by(motif)
     invariant repeats_are_clear(before, motif, repeat)
     invariant knitting.keeps_order_of(old knitting)
 
@@ -343,6 +385,7 @@ fn work_motif(edit knitting: Needles, motif: [Run], times: Size) {
       invariant has_lost(knitting.left, before, motif_start + taken_by(motif[..at]))
       invariant stitch_count(knitting.right)
         == stitch_count(old knitting.right) + repeat * given_by(motif) + given_by(motif[..at])
+      invariant knitting.made == old knitting.made + repeat * made_by(motif) + made_by(motif[..at])
       invariant runs_are_clear(before, motif_start, motif, at)
       invariant knitting.keeps_order_of(old knitting)
 
@@ -354,6 +397,11 @@ fn work_motif(edit knitting: Needles, motif: [Run], times: Size) {
             + repeat * given_by(motif)
             + given_by(motif[..at])
             + done * run.kind.gives
+        invariant knitting.made
+          == old knitting.made
+            + repeat * made_by(motif)
+            + made_by(motif[..at])
+            + done * run.kind.makes()
         invariant stitches_are_clear(before, run_start, run.kind, done)
         invariant knitting.keeps_order_of(old knitting)
 

@@ -34,7 +34,8 @@ test "an instruction may use the last stitch, and no more" {
   expect knit("co 4\nhold 5 on a") fails Refusal.too_few(5, 4)
   expect knit("co 4\nk to last 5") fails Refusal.too_few(5, 4)
   expect knit("bo 1") fails Refusal.too_few(1, 0)
-  expect knit("co 4\n(k3tog x 4294967295) x 4294967295") fails Refusal.too_few(_, 4)
+  expect knit("co 4\n(k3tog x 4294967295) x 10000") fails Refusal.too_few(_, 4)
+  expect knit("co 4\nk4294967295 x 4294967295") fails Refusal.too_few(_, 4)
 }
 
 test "stitches that are held, or were left behind by a turn, aren't available" {
@@ -64,7 +65,7 @@ test "what a knitter couldn't do is refused" {
 }
 
 fn refusal_of(edit knitting: Needles, action: Action) -> Refusal? {
-  follow(edit knitting, action) catch refusal { return refusal }
+  follow(edit knitting, action) catch Refusal(refusal) { return refusal }
   none
 }
 

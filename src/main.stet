@@ -2,7 +2,9 @@
 import cli
 import io
 import system
-import ./checker { Stop, Verdict }
+import ./checker { Stop, TooLarge, Verdict }
+import ./needles { max_stitches }
+import ./older { Unreadable }
 import ./report
 
 // Checks a knitting pattern stitch by stitch, beside the older checker's counts, and draws the
@@ -36,10 +38,20 @@ fn main() -> u8 {
 
   claim if io.write_stdout returned _ { result != 2 }
 
+  // A pattern that can't be read, or is too large, gets no report.
+  claim if checker.check failed _ { result == 2 and io.write_stdout never called }
+
   options = cli.read<Options>("stitches") catch e { return cli.report(e) }
   bytes = io.reader_or_stdin(options.pattern?.path()).read_all() catch e { return complain("{e}") }
   text = bytes.utf8() else return complain("the pattern isn't UTF-8 text")
-  outcome = checker.check(text) catch e { return complain("line {e.line}: {e.reason}") }
+  outcome = checker.check(text) catch e {
+    return complain(match e {
+      Unreadable { line, reason } => "line {line}: {reason}"
+      TooLarge { line } =>
+        "line {line}: a pattern may make {max_stitches.with_commas()} stitches at most"
+    })
+  }
+
   io.write_stdout(report.describe(outcome)) catch e { return complain("the report was lost: {e}") }
   exit_code(outcome.verdict())
 }

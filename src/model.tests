@@ -1,5 +1,6 @@
 // A plain knitter, written from README.md and NOTES.md, for tests to compare the real one with.
-// It has one row in place of two needles, and really turns its holders.
+// It has one row in place of two needles, and really turns its holders. It's too slow to come near
+// the limit on stitches, and so leaves that out.
 import ./knitter { Refusal }
 import ./needles { Item, Needles, Worked }
 import ./pattern { Action, Kind, Reach }

@@ -2,6 +2,9 @@
 // them.
 import ./pattern { Kind }
 
+// The most stitches that a pattern may make. This limit is the magazine's.
+pub const max_stitches = 10_000_000
+
 // Stitches are numbered in the order that they're made.
 pub data Stitch { number: Size, kind: Kind }
 
@@ -242,6 +245,7 @@ pub data MarkerInTheWay { marker: Text }
 pub fn Needles.work(edit self, kind: Kind) {
   // No stitch is ever begun without the stitches that it takes.
   proved require stitch_count(@left) >= kind.takes
+  proved require @made + kind.makes() <= max_stitches
   claim fails == has_marker_inside(old @left, 0, kind.takes)
   claim if succeeds { has_lost(@left, old @left, kind.takes) }
   claim if succeeds {
@@ -276,6 +280,7 @@ pub fn Needles.work(edit self, kind: Kind) {
 fn Needles.make(edit self, kind: Kind) {
   proved require @left.size >= kind.takes
     and @left.last_items(kind.takes).all(item => item is :stitch(_))
+  proved require @made + kind.gives <= max_stitches
   claim has_lost(@left, old @left, kind.takes)
   claim stitch_count(@right) == stitch_count(old @right) + kind.gives
   claim @made == old @made + kind.gives
@@ -290,6 +295,7 @@ fn Needles.make(edit self, kind: Kind) {
 }
 
 fn Needles.add_stitch(edit self, kind: Kind) {
+  proved require @made < max_stitches
   claim @keeps_order_of(old self)
 
   @right.push(:stitch(Stitch { number: @made, kind }))

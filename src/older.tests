@@ -204,6 +204,7 @@ test "brackets and ranges can be read just when they go 10,000 times at most" (
   first: u16,
   drawn: u32,
 ) {
+  unbracketed = move.text().replace("(", "").replace(")", "")
   for times in [10_000, 10_001, Int(drawn) + 1, 99_999_999_999] {
     too_many_repeats = Unreadable {
       line: 2,
@@ -211,7 +212,7 @@ test "brackets and ranges can be read just when they go 10,000 times at most" (
     }
 
     too_many_rows = Unreadable { line: 2, reason: "a range may have 10,000 rows at most" }
-    expect slip_in("k1\n({move.text()}) x {times}")
+    expect slip_in("k1\n({unbracketed}) x {times}")
       == if times > 10_000 { too_many_repeats } else { none }
     expect slip_in("k1\nRows {first}-{first + times - 1}: {move.text()}")
       == if times > 10_000 { too_many_rows } else { none }
@@ -284,7 +285,8 @@ test "it refuses an instruction that's short of stitches, and keeps its counts" 
 
 // The counts use no memory for a stitch, so nothing keeps them within a Size, or an Int.
 test "the counts and markers arrive exactly, however large the numbers" (cast: u32, times: u32) {
-  (counts, refusal) = count("(co {cast}, co {cast}) x {times}, pm a, turn, co {cast} x {times}")
+  (counts, refusal) =
+    count("co {cast} x {times}, co {cast} x {times}, pm a, turn, co {cast} x {times}")
   made = i128(cast) * times
   expect refusal == if made > 0 { "{2 * made} left unworked" } else { none }
   expect counts.left == 2 * made and counts.right == made

@@ -17,6 +17,11 @@ pub table Kind | takes: u8 | gives: u8 | symbol: Str {
   bo           | 1         | 0         | ""
 }
 
+// How many of the stitches that it gives are new.
+pub fn Kind.makes(self) -> u8 {
+  if self is :sl { 0 } else { @gives }
+}
+
 // One kind of stitch, several times over, as in "k5".
 pub data Run { kind: Kind, times: u32 }
 

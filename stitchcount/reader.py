@@ -3,8 +3,11 @@ import re
 from typing import NamedTuple
 
 LARGEST_NUMBER = 2**32 - 1
+MOST_REPEATS = 10_000
+MOST_ROWS = 10_000
 
 NUMBER = r"([0-9]+)"
+TIMES = f"x ?{NUMBER}"
 NAME = r"(\w[\w-]*)"
 LETTER = r"[^\W\d_]"
 ROWS = f"(?<!{LETTER})rows(?!{LETTER})"
@@ -95,7 +98,10 @@ def _row_numbers(label):
     found = re.fullmatch(rf"\D*{ROWS} {NUMBER}{THROUGH}{NUMBER}\D*", words)
     if not found:
         raise NotationError(f'can\'t tell which rows "{label}" means. {form}')
-    first, last = _number(found[1]), _number(found[2])
+    first = _number(found[1])
+    if _exceeds(found[2], first + MOST_ROWS - 1):
+        raise NotationError(f"a range may have {MOST_ROWS:,} rows at most")
+    last = _number(found[2])
     if first > last:
         raise NotationError(f'the rows of "{label}" run backwards. {form}')
     return range(first, last + 1)
@@ -130,6 +136,8 @@ def _phrase(text):
     if not found:
         return Phrase([_instruction(text)])
 
+    if (count := _match(TIMES, found[2])) and _exceeds(count[1], MOST_REPEATS):
+        raise NotationError(f"brackets may be repeated {MOST_REPEATS:,} times at most")
     parts, reach = _split(found[1]), _reach(found[2])
     if not reach:
         raise NotationError(f'can\'t tell how often to repeat "{text}"')
@@ -165,13 +173,13 @@ def _run(text):
     # Only these take a bare number, so that a slip such as "m12" isn't read as m1 twice.
     if found := _match(f"(co|k|p|sl|bo) ?{NUMBER}", text):
         return found[1], _number(found[2])
-    if found := _match(f"(co|k|p|sl|bo|yo|m1|kfb|k2tog|p2tog|ssk|k3tog)(?: x ?{NUMBER})?", text):
+    if found := _match(f"(co|k|p|sl|bo|yo|m1|kfb|k2tog|p2tog|ssk|k3tog)(?: {TIMES})?", text):
         return found[1], _number(found[2] or "1")
     return None
 
 
 def _reach(text):
-    if found := _match(f"x ?{NUMBER}", text):
+    if found := _match(TIMES, text):
         return "times", _number(found[1])
     if found := _match(f"to (?:end|last {NUMBER})", text):
         return "end", _number(found[1] or "0")
@@ -182,10 +190,15 @@ def _reach(text):
 
 def _number(digits):
     digits = digits.lstrip("0") or "0"
-    # The length comes first because int() refuses thousands of digits.
-    if len(digits) > len(str(LARGEST_NUMBER)) or int(digits) > LARGEST_NUMBER:
+    if _exceeds(digits, LARGEST_NUMBER):
         raise NotationError(f"{digits} is too large a number")
     return int(digits)
+
+
+def _exceeds(digits, limit):
+    digits = digits.lstrip("0") or "0"
+    # The length comes first because int() refuses thousands of digits.
+    return len(digits) > len(str(limit)) or int(digits) > limit
 
 
 def _match(form, text):

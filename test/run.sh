@@ -1,6 +1,7 @@
 #!/bin/sh
 set -eu
-# Runs the built program, $PROGRAM, on a blanket of a million stitches, and then with a mistake in it.
+# Runs the built program, $PROGRAM, on a blanket of a million stitches, then with a mistake in it,
+# and then at the limits.
 
 {
   echo 'co 2, pm a, co 996, pm b, co 2'
@@ -25,3 +26,25 @@ code=0
 echo 'co 3' | "$PROGRAM" >&- 2> err || code=$?
 test "$code" = 2
 grep -qF 'the report was lost' err
+
+# A pattern may go right up to each limit. Slipped, held and bound-off stitches aren't made again.
+passes() {
+  printf "$1" | "$PROGRAM" > out
+  grep -q "^$2 stitches made" out
+}
+
+passes 'co 10000000\nsl to end\nhold to end on a, rejoin a, bo to end' 10,000,000
+passes 'co 1000\nRows 1-9999: k to end' 10,000,000
+passes '(co 1, turn) x 10000' 10,000
+passes 'co 1\nRows 1-10000: k1' 10,001
+
+too_large() {
+  code=0
+  printf "$1" | "$PROGRAM" > out 2> err || code=$?
+  test "$code" = 2
+  test ! -s out
+  grep -qxF "stitches: line $2: a pattern may make 10,000,000 stitches at most" err
+}
+
+too_large 'co 10000000\nbo to end\nco 1' 3
+too_large 'co 10\nRows 1-40: kfb to end\n' 2
