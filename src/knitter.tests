@@ -101,3 +101,7 @@ test "a motif that needs more stitches than any needle could hold is refused as 
   motif = List.filled(6_000_000, Run { kind: :k3tog, times: u32.max_value() })
   expect follow(edit knitting, :work(motif, :times(1))) fails Refusal.too_few(_, 0)
 }
+
+test "billions of repeats of no stitches take no time" {
+  expect last_row("co 2\n(k0 x 4000000000) x 100, p2") == "p p"
+}
