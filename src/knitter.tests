@@ -1,5 +1,5 @@
 import ./model { Model }
-import ./moves { Move, Opening }
+import ./moves { Few, Move, Opening }
 import ./older { Reader }
 import ./tally { Tally }
 
@@ -104,4 +104,19 @@ test "a motif that needs more stitches than any needle could hold is refused as 
 
 test "billions of repeats of no stitches take no time" {
   expect last_row("co 2\n(k0 x 4000000000) x 100, p2") == "p p"
+}
+
+// A repeat that takes or makes a stitch is soon refused, so only an empty one can go this often.
+test "no motif takes long, however often it's repeated" (runs: List<(Kind, Few)>) {
+  var knitting = knit("co 4")
+  for motif in [
+    runs.map(((kind, times)) => Run { kind, times: u32(times) }),
+    runs.map(((kind, _)) => Run { kind, times: 0 }),
+  ] {
+    follow(edit knitting, :work(motif, :times(u32.max_value()))) catch _ {
+      expect motif.any(run => run.times > 0)
+    }
+
+    expect Model.of(knitting) == Model.of(knit("co 4"))
+  }
 }
