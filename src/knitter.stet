@@ -370,6 +370,9 @@ fn work_motif(edit knitting: Needles, motif: [Run], times: Size) {
   claim if fails { fails Refusal.marker_in_the_way(_) }
   claim knitting.keeps_order_of(old knitting)
 
+  // A motif of no stitches passes no limit, and so may be repeated billions of times.
+  if motif.all(run => run.times == 0) { return }
+
   // Each loop keeps the same five facts, though the prover could find some of them by itself.
   spec before = knitting.left
   for repeat in 0..times {
