@@ -1,11 +1,7 @@
 # Notes
 
 ## Open questions
-- **Where should the two checkers disagree?** SPEC.md has the older one written here, and doesn't say what it gets wrong. It has no planted bugs. It knows a marker only as a number, and README.md lists the three things that this hides from it.
-- **Is this the magazine's notation?** SPEC.md gives none, so README.md defines one, for flat knitting in one size.
-- **Does `bo 3` use three stitches or four?** Three. The loop that a knitter would be left with counts as the first stitch of the next instruction. Some house styles count it the other way.
 - **Should more labels be refused as meaning several rows?** One without the word `rows`, or two numbers joined by a hyphen, an en dash or `to`, is knitted once. So are `Row 1—4` with an em dash, `Row 1 to row 4`, `Row 2 and 4` and `Row 1 (4 times)`, which can pass a pattern wrongly.
-- **Should markers be compared more closely?** They aren't compared on their place along a holder, or on which needle has one that's at the tips. Such a difference only stops the check when it changes a count or a place in the row, or makes one checker refuse. That may be rows later, or never.
 - **Should a check's time be limited too?** The limits multiply, and turns and slips make no stitches. So `Rows 1-10000: (turn) x 10000` is within them, and takes about a quarter of an hour. Slipping millions of stitches for thousands of rows is as slow.
 
 ## Rules that must always hold
@@ -21,8 +17,9 @@
 10. No check makes more than 10,000,000 stitches, and one that stays within the limits is never stopped by them.
 
 ## Other rules
-- The whole pattern is read first, so a slip of notation is reported before any mistake in the knitting.
+- The whole pattern is read first, so a slip of notation, or too many repeats or rows, is reported before any mistake in the knitting.
 - A word processor's line break or page break ends a row too, but only CR and LF count toward a line's number.
+- `bo 3` uses three stitches. The loop that a knitter would be left with counts as the first stitch of the next instruction.
 - Working, binding off or holding a stitch slips any markers in front of it, so `sm` is optional there. `co`, `yo` and `m1` don't.
 - A holder takes the markers between its stitches, and not those at its two ends. A held marker is compared by its holder alone, until it's rejoined.
 - `to m` works nothing if a marker is already at the left needle's tip, and nor does `to end` if only the right needle has stitches. A repeat that takes no stitches, as in `yo to end`, is refused even with no distance to go.
