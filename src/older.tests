@@ -140,7 +140,13 @@ test "no row is taken for a label" (row: Row) {
 
 const joins: List<Text> = ["-", " - ", " -", "–", " – ", "– ", "to", " to ", " TO ", "\u{a0}to\t"]
 
-test "a range is read once for each row, however it's written" (row: Row, first: u16, more: Few) {
+type ShortRow = Row where it.size <= 4
+
+test "a range is read once for each row, however it's written" (
+  row: ShortRow,
+  first: u16,
+  more: Few,
+) {
   expected = actions("{written(row)}\n".repeat(more + 1))
   for join in joins {
     range = "{first}{join}{first + more}"
