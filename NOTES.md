@@ -1,7 +1,7 @@
 # Notes
 
 ## Open questions
-- **Should more labels be refused as meaning several rows?** One without the word `rows`, or two numbers joined by a hyphen, an en dash or `to`, is knitted once. So are `Row 1—4` with an em dash, `Row 1 to row 4`, `Row 2 and 4` and `Row 1 (4 times)`, which can pass a pattern wrongly.
+- **Should more labels be refused as meaning several rows?** One that has neither the word `rows` nor two numbers joined by a hyphen, an en dash or `to` is knitted once. So are `Row 1—4` with an em dash, `Row 1 to row 4`, `Row 2 and 4` and `Row 1 (4 times)`, which can pass a pattern wrongly.
 - **Should a check's time be limited too?** The limits multiply, and turns and slips make no stitches. So `Rows 1-10000: (turn) x 10000` is within them, and takes about a quarter of an hour. Slipping millions of stitches for thousands of rows is as slow.
 
 ## Rules that must always hold
