@@ -1,8 +1,8 @@
 # Notes
 
 ## Open questions
-- **Should more labels be refused as meaning several rows?** One that has neither the word `rows` nor two numbers joined by a hyphen, an en dash or `to` is knitted once. So are `Row 1—4` with an em dash, `Row 1 to row 4`, `Row 2 and 4` and `Row 1 (4 times)`, which can pass a pattern wrongly.
-- **Should a check's time be limited too?** The limits multiply, and turns and slips make no stitches. So `Rows 1-10000: (turn) x 10000` is within them, and takes about a quarter of an hour. Slipping millions of stitches for thousands of rows is as slow.
+- **May a row still be labeled `Sizes:`?** `Sizes: co 10` used to be knitted. Any line with just that label is now taken for the list of sizes, so this one can't be read.
+- **Should brackets be quoted as written in every pattern?** A stop inside `(K to m, SM) x 2` has always been quoted in small letters, as `k to m`. With `Sizes:` it's quoted as written. Without, it's still in small letters, so that old reports don't change.
 
 ## Rules that must always hold
 1. No stitch is lost or counted twice. Every stitch made is in exactly one place: on a needle, on a holder, worked into another stitch or finished off.
@@ -14,10 +14,20 @@
 7. An instruction that a knitter could follow goes ahead, apart from those that README.md refuses on bare needles or for passing a limit.
 8. A row is read as just the instructions that were written, and is never passed over as a label or as part of the comment above it.
 9. A range of rows gets the same verdict, counts and drawing as those rows written out.
-10. No check makes more than 10,000,000 stitches, and one that stays within the limits is never stopped by them.
+10. No size makes more than 10,000,000 stitches, and a pattern whose sizes each stay within the limits is never stopped by them.
+11. Each size gets the same verdict, counts and drawing as that size written out alone, row by row, with no Repeat.
+12. A pattern passes only if every size does, and every printed count is true.
+13. Checking a printed count moves no stitch or marker.
+14. If any size can't be read or passes a limit, no size gets a report.
 
 ## Other rules
-- The whole pattern is read first, so a slip of notation, or too many repeats or rows, is reported before any mistake in the knitting.
+- The whole pattern is read first, so a slip of notation, or too many repeats or rows, is reported before any mistake in the knitting. The line given is the first that any size can't read.
+- Sizes are written like a graded number, as `S (M, L)`, and may end with a full stop. `S, M, L` can't be read. Names that differ only in capitals are the same name, and their letters may be of any alphabet.
+- Singular and plural needn't fit the number, so `[1 sts]` and `2 more time` are read. `Repeat last rows`, with no number, isn't.
+- To a Repeat, a line is one row however many turns it has, and a cast-on line is a row too.
+- Words in front of a colon are a label even if they read like a Repeat or a printed count, so `Repeat last row 3 more times: k4` knits `k4` once.
+- A printed count can't stand on a line alone.
+- The limit on stitches names the first size that passes it. In a Repeat it gives both lines, as in `line 2 (line 3, time 19)`.
 - A word processor's line break or page break ends a row too, but only CR and LF count toward a line's number.
 - `bo 3` uses three stitches. The loop that a knitter would be left with counts as the first stitch of the next instruction.
 - Working, binding off or holding a stitch slips any markers in front of it, so `sm` is optional there. `co`, `yo` and `m1` don't.
@@ -27,5 +37,5 @@
 - Every line turns the work, even with empty needles. To rejoin from the other side, add a `turn`.
 - A number may be 0, as in `k0` for a small size, and at most 4,294,967,295.
 - An instruction that's short, doesn't fit or starts on bare needles is refused for that, even if it's also too large. One that's too large is never begun, so a marker inside one of its decreases isn't met.
-- Each stitch made takes a few dozen bytes of memory at most: 16 on a needle, and up to 48 while it's moved or drawn.
+- Each stitch made takes a few dozen bytes of memory at most: 16 on a needle, and up to 48 while it's moved or drawn. Only one size's stitches are kept at a time.
 - Each instruction recounts the needles, holders and markers, so a row that's written out stitch by stitch takes time with the square of its length.
