@@ -234,3 +234,25 @@ test "one that has its stitches is stopped before it makes any, however large it
   )
   expect check("co 9999, pm a, co 1\n{row}") fails TooLarge { line: 2 }
 }
+
+test "a true printed count changes nothing that follows, and both refuse any other" (
+  opening: Opening,
+  move: Move,
+  next: Move,
+) {
+  for ending in ["turn", "k to end"] {
+    start = "{opening.text}, turn\n{move.text()}, {ending}"
+    before = check(start)
+    if before.stop is not none { continue }
+
+    actual = Int(before.counts.left + before.counts.right)
+    rest = "\n{next.text()}, turn"
+    expect checked("{start} [{actual} sts]{rest}") == check(start + rest)
+    for printed in [actual + 1, (actual - 1).abs(), 4_294_967_295] {
+      outcome = checked("{start} [{printed} sts]{rest}")
+      expect outcome.stop?.refusal == :wrong_count(u32(printed), actual)
+      expect outcome.stop?.older_refusal == "says {printed}, has {actual}"
+      expect Outcome { ..outcome, stop: none } == before
+    }
+  }
+}

@@ -20,6 +20,7 @@ pub type Refusal =
   | holder_in_use(holder: Text)
   | no_holder(holder: Text)
   | unworked(count: Size)
+  | wrong_count(printed: u32, actual: Size)
 
 // A knitter might follow the instruction, but it would pass `max_stitches`.
 pub data TooManyStitches {}
@@ -136,6 +137,15 @@ pub fn follow(edit knitting: Needles, action: Action) {
   // alone.
   claim if action is :work(_, _) { knitting.keeps_order_of(old knitting) }
 
+  // A printed count passes just when it's the number of stitches in the row, and moves nothing.
+  claim if action is :check_count(printed) {
+    succeeds == (printed == stitches_in_row(knitting)) and identical(knitting, old knitting)
+  }
+
+  claim if fails Refusal.wrong_count(printed, actual) {
+    action == :check_count(printed) and actual == stitches_in_row(knitting)
+  }
+
   match action {
     :work(motif, reach) => {
       times = repeats(knitting.left, reach, width_of(motif))
@@ -180,6 +190,10 @@ pub fn follow(edit knitting: Needles, action: Action) {
       knitting.slip_markers()
       knitting.turn()
     }
+    :check_count(printed) => {
+      actual = stitch_count(knitting.left) + stitch_count(knitting.right)
+      if printed != actual { fail Refusal.wrong_count(printed, actual) }
+    }
   }
 }
 
@@ -194,7 +208,12 @@ spec fn can_follow(knitting: Needles, action: Action) -> Bool {
     :slip_marker | :remove_marker => knitting.left.last() is some(:marker(_))
     :turn => true
     :end_row => stitch_count(knitting.left) == 0
+    :check_count(printed) => printed == stitches_in_row(knitting)
   }
+}
+
+spec fn stitches_in_row(knitting: Needles) -> Int {
+  knitting.row().count(item => item is :stitch(_))
 }
 
 // True if the needles are bare, and the instruction has a "to" or its first stitch is a yo or an

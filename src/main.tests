@@ -153,3 +153,27 @@ test "too many repeats or rows can't be read" with scenarios {
     expect_complaint("co 4\nRows 1-10001: k4\n", "line 2: a range may have 10,000 rows at most")
   })
 }
+
+test "a wrong printed count exits with 1, and names no row of a range" with scenarios {
+  input = """
+    co 8
+    Row 1: k2, hold 3 on neck, k1, turn [5 sts]
+    Row 2: p to end
+    Rows 3-6: k2tog, k to end [2 sts]
+    """
+  with_tool(() => expect_report(input, 1, [
+    `Line 4, Rows 3-6, at "[2 sts]": the printed count is wrong.`,
+    "By stitches: it says 2, but the needles have 1 stitch.",
+    "By counts: says 2, has 1.",
+    "",
+    "By stitches  O=/=>  <==O",
+    "By counts  O=(1)=>  <==O",
+    "Holder neck  |=uuu=|",
+    "Key: u co, / k2tog, [name] marker, (9) nine stitches. The row starts at the right.",
+    "",
+    "              By stitches  By counts",
+    "Left needle   1            1",
+    "Right needle  0            0",
+    "Holder neck   3            3",
+  ]))
+}

@@ -92,6 +92,9 @@ fn Model.obey(edit self, action: Action) {
       @tips = @row.size
       @turn()
     }
+    :check_count(printed) => {
+      if stitches(@row) != printed { fail Refusal.wrong_count(printed, stitches(@row)) }
+    }
   }
 }
 

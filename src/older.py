@@ -67,4 +67,6 @@ def action_of(instruction):
             return Action.turn
         case "end":
             return Action.end_row
+        case "count":
+            return Action.check_count(instruction.stitches)
     raise ValueError(f"the reader gave an unknown verb, {instruction.verb}")

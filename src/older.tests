@@ -58,6 +58,12 @@ test "a row ends by itself unless it ends with a turn" {
   expect actions("(sm, turn) x 0") == [:end_row]
 }
 
+test "a printed count comes once, after its line's last turn" {
+  printed = each(" [1 st]", " [1 sts].", "[1ST] .", " [ 01  Sts ]  # one")
+  expect actions("sm{printed}") == [:slip_marker, :end_row, :check_count(1)]
+  expect actions("Rows 1-2: turn{printed}") == [:turn, :turn, :check_count(1)]
+}
+
 test "each instruction knows where it came from" {
   read = instructions("\u{feff}# A yoke\r\n\r\nRow 1 (RS): (k  to m, sm) x 2  # twice\r\n")
   expect read.map(instruction => instruction.text) == ["k to m", "sm", "k to m", "sm", "end of row"]
@@ -100,6 +106,12 @@ test "a slip of notation is refused, with its line" {
       `"(sm) to end" has more than stitches in it, so it needs a number, as in "x 4"`,
     ),
     ("k4294967296", "4294967296 is too large a number"),
+    ("k5 [4294967296 sts]", "4294967296 is too large a number"),
+    ("[5 sts]", "an instruction is missing"),
+    ("k5 [5]", `can't read "k5 [5]"`),
+    ("k5. [5 sts]", `can't read "k5."`),
+    ("k5 [9 sts] [5 sts]", `can't read "k5 [9 sts]"`),
+    ("k2 [5 sts], k3", `can't read "k2 [5 sts]"`),
   )
   _ = Reader.open("co 5\n{row}") catch e {
     expect e == Unreadable { line: 2, reason }
@@ -250,6 +262,8 @@ table Fragment | text: Str {
   comma        | ","
   colon        | ":"
   line_end     | "\n"
+  open_count   | "["
+  close_count  | " sts]"
 }
 
 test "no text crashes the reader" (fragments: List<Fragment>, rest: Text) {

@@ -37,6 +37,7 @@ pub type Action =
   | remove_marker
   | turn
   | end_row
+  | check_count(printed: u32)
 
 pub data Instruction {
   line: Size,

@@ -10,10 +10,10 @@ import ./tally { Spot, Tally }
 
 pub fn describe(outcome: Outcome) -> Text {
   stop = outcome.stop else return "The two checks agree to the end.\n" + account(outcome.knitting)
-  problem = if outcome.verdict() is :both_refuse {
-    "this can't be knitted"
-  } else {
-    "the two checks disagree"
+  problem = match (outcome.verdict(), stop.refusal) {
+    (:both_refuse, some(:wrong_count(_, _))) => "the printed count is wrong"
+    (:both_refuse, _) => "this can't be knitted"
+    else => "the two checks disagree"
   }
 
   sections = [
@@ -72,6 +72,7 @@ fn explain(refusal: Refusal) -> Text {
     :holder_in_use(holder) => "holder {holder} is already in use"
     :no_holder(holder) => "there's no holder named {holder}"
     :unworked(count) => "the row doesn't say to turn, and has {stitches(count)} left on the needle"
+    :wrong_count(printed, actual) => "it says {printed}, but the needles have {stitches(actual)}"
   }
 }
 

@@ -50,6 +50,9 @@ class Counter:
                     raise CountError(f"{self.left} left unworked")
                 self.is_past_marker = True
                 self._turn()
+            case "count":
+                if instruction.stitches != self.left + self.right:
+                    raise CountError(f"says {instruction.stitches}, has {self.left + self.right}")
             case verb:
                 raise ValueError(f"unknown verb {verb}")
 

@@ -23,10 +23,11 @@ class NotationError(Exception):
 
 class Instruction(NamedTuple):
     text: str
-    verb: str  # work, hold, rejoin, pm, sm, rm, turn or end
+    verb: str  # work, hold, rejoin, pm, sm, rm, turn, end or count
     name: str = ""  # a holder's or a marker's
     motif: tuple = ()  # pairs such as ("k", 5)
     reach: tuple = ("times", 1)  # or ("end", n) or ("marker", n), to stop n stitches before that
+    stitches: int = 0  # what a printed count says
 
 
 class Phrase(NamedTuple):
@@ -41,6 +42,7 @@ class Row(NamedTuple):
     label: str
     numbers: range | None  # the rows that it stands for, if its label has a range
     phrases: list
+    count: Instruction | None  # the printed count that ends the line
 
 
 def read(text):
@@ -53,7 +55,7 @@ def read(text):
         label, _, body = line.partition(":") if ":" in line else ("", "", line)
         try:
             label = _label(label.strip())
-            rows.append(Row(number, label, _row_numbers(label), _phrases(body.removesuffix("."))))
+            rows.append(_row(number, label, body.removesuffix(".").strip()))
         except NotationError as error:
             raise NotationError(error.reason, number) from None
     return rows
@@ -70,6 +72,8 @@ def unroll(rows):
                 for repeat in range(1, phrase.times + 1):
                     for instruction in phrase.instructions:
                         yield row, number, repeat if phrase.times > 1 else None, instruction
+        if row.count:
+            yield row, None, None, row.count
 
 
 def _lines(text):
@@ -77,6 +81,21 @@ def _lines(text):
     for number, paragraph in enumerate(re.split(r"\r\n|\r|\n", text), 1):
         for line in paragraph.splitlines():
             yield number, line
+
+
+def _row(line, label, body):
+    numbers = _row_numbers(label)
+    body, count = _cut_count(body)
+    return Row(line, label, numbers, _phrases(body), count)
+
+
+def _cut_count(body):
+    """Returns a line without the printed count at its end, and that count or None."""
+    rest, bracket, tail = body.rpartition("[")
+    found = _match(rf"\[ ?{NUMBER} ?sts? ?\]", bracket + tail)
+    if not found:
+        return body, None
+    return rest.strip(), Instruction(bracket + tail, "count", stitches=_number(found[1]))
 
 
 def _label(text):
