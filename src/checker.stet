@@ -2,7 +2,7 @@
 import ./knitter { Refusal, TooManyStitches }
 import ./needles { Needles }
 import ./older { Counter, Reader }
-import ./pattern { Action, Instruction }
+import ./pattern { Action, Again, Instruction }
 import ./tally { Tally }
 
 // The instruction at which the check stopped. If neither checker refused it, their tallies differ.
@@ -12,7 +12,7 @@ pub data Stop { instruction: Instruction, refusal: Refusal?, older_refusal: Text
 pub data Outcome { knitting: Needles, counts: Tally, stop: Stop? }
 
 // The line at which the pattern would make too many stitches.
-pub data TooLarge { line: Size }
+pub data TooLarge { line: Size, again: Again? }
 
 pub fn check(text: Str) -> Outcome {
   // The reader gets the whole pattern, once.
@@ -21,8 +21,10 @@ pub fn check(text: Str) -> Outcome {
   // The check fails only if the reader does, or at the line that would make too many stitches.
   claim fails == ((Reader.open failed _) or fails TooLarge)
   claim (fails TooLarge) == (knitter.follow failed TooManyStitches(_))
-  claim if fails TooLarge { line } {
-    last Reader.next returned some(instruction) and instruction.line == line
+  claim if fails TooLarge { line, again } {
+    last Reader.next returned some(instruction)
+      and instruction.line == line
+      and instruction.again == again
   }
 
   // Nothing is knitted after either checker has refused an instruction.
@@ -88,7 +90,7 @@ pub fn check(text: Str) -> Outcome {
 
     instruction = reader.next() else return Outcome { knitting, counts, stop: none }
     refusal = try_to_follow(edit knitting, instruction.action) catch TooManyStitches(_) {
-      fail TooLarge { line: instruction.line }
+      fail TooLarge { line: instruction.line, again: instruction.again }
     }
 
     older_refusal = counter.follow(reader)

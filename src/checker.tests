@@ -202,7 +202,7 @@ test "on bare needles, nothing goes along the row, and only a cast-on makes the 
 }
 
 fn line_past_limit(text: Str) -> Size? {
-  _ = check(text) catch TooLarge { line } { return line }
+  _ = check(text) catch TooLarge { line, .. } { return line }
   none
 }
 
@@ -232,7 +232,7 @@ test "one that has its stitches is stopped before it makes any, however large it
     "co 4294967295 x 4294967295",
     "(k2tog{", co 4294967295".repeat(4000)}) to end",
   )
-  expect check("co 9999, pm a, co 1\n{row}") fails TooLarge { line: 2 }
+  expect check("co 9999, pm a, co 1\n{row}") fails TooLarge { line: 2, .. }
 }
 
 test "a true printed count changes nothing that follows, and both refuse any other" (

@@ -3,7 +3,6 @@ import cli
 import io
 import system
 import ./checker { Stop, TooLarge, Verdict }
-import ./needles { max_stitches }
 import ./older { Unreadable }
 import ./report
 
@@ -47,8 +46,7 @@ fn main() -> u8 {
   outcome = checker.check(text) catch e {
     return complain(match e {
       Unreadable { line, reason } => "line {line}: {reason}"
-      TooLarge { line } =>
-        "line {line}: a pattern may make {max_stitches.with_commas()} stitches at most"
+      TooLarge(passed) => report.describe_limit(passed)
     })
   }
 

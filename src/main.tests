@@ -158,11 +158,12 @@ test "a wrong printed count exits with 1, and names no row of a range" with scen
   input = """
     co 8
     Row 1: k2, hold 3 on neck, k1, turn [5 sts]
+    Repeat last row 0 more times [5 STS].
     Row 2: p to end
     Rows 3-6: k2tog, k to end [2 sts]
     """
   with_tool(() => expect_report(input, 1, [
-    `Line 4, Rows 3-6, at "[2 sts]": the printed count is wrong.`,
+    `Line 5, Rows 3-6, at "[2 sts]": the printed count is wrong.`,
     "By stitches: it says 2, but the needles have 1 stitch.",
     "By counts: says 2, has 1.",
     "",
@@ -176,4 +177,35 @@ test "a wrong printed count exits with 1, and names no row of a range" with scen
     "Right needle  0            0",
     "Holder neck   3            3",
   ]))
+}
+
+test "a stop in a Repeat names the row, and then that Repeat's line and time" with scenarios {
+  input = """
+    co 13
+    Rows 1-2: bo 2, k to end [9 sts]
+    Rep last row 1 more time [7 sts]
+    Repeat last 3 rows 2 more times
+    """
+  with_tool(() => expect_report(input, 1, [
+    `Line 2, Rows 1-2, at "bo 2" in row 1 (line 4, time 2): this can't be knitted.`,
+    "By stitches: it needs 2, but the left needle has 1 stitch.",
+    "By counts: needs 2, has 1.",
+    "",
+    "By stitches  O=v=>  <==O",
+    "By counts  O=(1)=>  <==O",
+    "Key: v k, [name] marker, (9) nine stitches. The row starts at the right.",
+    "",
+    "              By stitches  By counts",
+    "Left needle   1            1",
+    "Right needle  0            0",
+  ]))
+}
+
+test "a Repeat that would make too many stitches gives its line and the row's" with scenarios {
+  with_tool(
+    () => expect_complaint(
+      "co 1\n(k1, co 9999) to end\nRepeat last row 5 more times",
+      "line 2 (line 3, time 1): a pattern may make 10,000,000 stitches at most",
+    )
+  )
 }

@@ -1,13 +1,13 @@
 """The Python side of older.stet. It only translates between stitchcount's values and Stet's."""
-from stet import Action, Instruction, Kind, Reach, Run, Spot, Tally, Unreadable
+from stet import Action, Again, Instruction, Kind, Reach, Run, Spot, Tally, Unreadable
 from stitchcount import counter, reader
 
 REACHES = {"times": Reach.times, "end": Reach.before_end, "marker": Reach.before_marker}
 
 
 class Reader:
-    def __init__(self, rows):
-        self.instructions = reader.unroll(rows)
+    def __init__(self, lines):
+        self.instructions = reader.unroll(lines)
         self.latest = None
 
     @staticmethod
@@ -21,8 +21,9 @@ class Reader:
         following = next(self.instructions, None)
         if following is None:
             return None
-        row, number, repeat, self.latest = following
-        return Instruction(row.line, row.label, self.latest.text, number, repeat, action_of(self.latest))
+        row, number, repeat, again, self.latest = following
+        again = Again(*again) if again else None
+        return Instruction(row.line, row.label, self.latest.text, number, repeat, again, action_of(self.latest))
 
 
 class Counter:

@@ -73,6 +73,7 @@ test "each instruction knows where it came from" {
     text: "sm",
     row: none,
     repeat: 2,
+    again: none,
     action: :slip_marker,
   }
 }
@@ -112,6 +113,16 @@ test "a slip of notation is refused, with its line" {
     ("k5. [5 sts]", `can't read "k5."`),
     ("k5 [9 sts] [5 sts]", `can't read "k5 [9 sts]"`),
     ("k2 [5 sts], k3", `can't read "k2 [5 sts]"`),
+    ("Body: Repeat last row 1 more time", "a Repeat can't have a label"),
+    ("Repeat last 0 rows 0 more times", "a Repeat has to name at least 1 row"),
+    (
+      "Rep last 2 rows 0 more times",
+      "a Repeat can't name more rows than the 1 that came before it",
+    ),
+    ("Repeat last row 10001 more times", "a Repeat may add 10,000 rows at most"),
+    ("Repeat last rows 2 more times", `can't read "Repeat last rows 2 more times"`),
+    ("Repeat last row 2 times", `can't read "Repeat last row 2 times"`),
+    ("Rep last row 1 more time, k5", `can't read "Rep last row 1 more time"`),
   )
   _ = Reader.open("co 5\n{row}") catch e {
     expect e == Unreadable { line: 2, reason }
@@ -239,6 +250,45 @@ test "brackets and ranges can be read just when they go 10,000 times at most" (
   expect slip_in("k2tog x {drawn}, k2 x {drawn}, (yo x {drawn}) x 2, (k2 x {drawn}) x 2") is none
 }
 
+test "a Repeat may be written in several ways" {
+  repeat = each(
+    "Repeat last row 1 more time",
+    "REP LAST 1 ROW 1 MORE TIME.",
+    " rep  last 01 rows 1 more times  # ends on the wrong side",
+  )
+  expect actions("co 2\nk2\n{repeat}") == actions("co 2\nk2\nk2")
+}
+
+test "a Repeat counts partial rows, and each row of a range or of an earlier Repeat" {
+  text =
+    "k1\nRows 1-2: k2\nturn, k3, turn\nRep last 2 rows 1 more time\nRep last 3 rows 2 more times"
+  (two, three) = ("k2\n", "turn, k3, turn\n")
+  expect actions(text)
+    == actions(["k1\n", two, two, three, two, three, three, two, three, three, two, three].join(""))
+}
+
+test "a Repeat checks its own printed count once, and not those of its rows" {
+  times = each(0..3)
+  expect actions("k1 [1 st]\nRep last row {times} more times [2 sts]\nRep last row 1 more time")
+    == actions("k1 [1 st]\n" + "k1\n".repeat(times)) + [Action.check_count(2)] + actions("k1")
+}
+
+test "a Repeat can be read just when its rows came before, and it adds 10,000 at most" {
+  start = "k1\nRows 1-10000: k2\nRepeat last 2 rows 3 more times\n"
+  for rows in [0, 1, 2, 73, 5_000, 10_000, 10_001, 10_007, 10_008, 4_294_967_295] {
+    for times in [0, 1, 2, 137, 5_000, 5_001, 10_000, 10_001, 4_294_967_295] {
+      can_be_read = 1 <= rows <= 10_007 and i128(rows) * times <= 10_000
+      expect slip_in("{start}Repeat last {rows} rows {times} more times")?.line
+        == if can_be_read { none } else { 4 }
+    }
+  }
+}
+
+test "a Repeat can reach back 10,000 rows" {
+  rows = "sm, turn\nRows 2-10000: turn\n"
+  expect actions("rm\n{rows}Repeat last 10000 rows 1 more time") == actions("rm\n{rows}{rows}")
+}
+
 test "a missing comma is refused, and its neighbors are quoted" (first: Move, second: Move) {
   text = "{first.text()} {second.text()}"
   _ = Reader.open("k1, {text}, k1") catch e {
@@ -264,6 +314,8 @@ table Fragment | text: Str {
   line_end     | "\n"
   open_count   | "["
   close_count  | " sts]"
+  repeat_last  | "rep last "
+  more_times   | " rows 2 more times"
 }
 
 test "no text crashes the reader" (fragments: List<Fragment>, rest: Text) {

@@ -39,11 +39,15 @@ pub type Action =
   | end_row
   | check_count(printed: u32)
 
+// The line of a Repeat that's knitting a row again, and which time this is, from 1.
+pub data Again { line: Size, time: Size }
+
 pub data Instruction {
   line: Size,
   label: Text,    // such as "Row 3", or empty
   text: Text,     // as the pattern words it
   row: Size?,     // which row this is, if the label has a range of them
   repeat: Size?,  // which time through its brackets this is, from 1
+  again: Again?,
   action: Action,
 }

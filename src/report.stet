@@ -1,11 +1,11 @@
 // Words the outcome of a check for a technical editor.
 import printf
 import unicode
-import ./checker { Outcome, Stop }
+import ./checker { Outcome, Stop, TooLarge }
 import ./drawing
 import ./knitter { Refusal }
-import ./needles { Needles }
-import ./pattern { Instruction }
+import ./needles { Needles, max_stitches }
+import ./pattern { Again, Instruction }
 import ./tally { Spot, Tally }
 
 pub fn describe(outcome: Outcome) -> Text {
@@ -22,6 +22,11 @@ pub fn describe(outcome: Outcome) -> Text {
     comparison(Tally.of(outcome.knitting), outcome.counts),
   ]
   sections.join("\n")
+}
+
+pub fn describe_limit(passed: TooLarge) -> Text {
+  limit = "a pattern may make {max_stitches.with_commas()} stitches at most"
+  "line {passed.line}{which_time(passed.again)}: {limit}"
 }
 
 fn account(knitting: Needles) -> Text {
@@ -46,7 +51,11 @@ fn place(instruction: Instruction) -> Text {
     (none, none) => {}
   }
 
-  printf.replace_control_chars(text)
+  printf.replace_control_chars(text + which_time(instruction.again))
+}
+
+fn which_time(again: Again?) -> Text {
+  if again is some(Again { line, time }) { " (line {line}, time {time})" } else { "" }
 }
 
 fn opinions(stop: Stop) -> Text {

@@ -1,5 +1,7 @@
 """Reads the pattern notation, which README.md describes."""
 import re
+from collections import deque
+from itertools import islice
 from typing import NamedTuple
 
 LARGEST_NUMBER = 2**32 - 1
@@ -44,10 +46,36 @@ class Row(NamedTuple):
     phrases: list
     count: Instruction | None  # the printed count that ends the line
 
+    def rows_added(self):
+        return len(self.numbers or [None])
+
+    def rows(self, _recent):
+        for number in self.numbers or [None]:
+            yield self, number, None
+
+
+class Repeat(NamedTuple):
+    """A line such as "Repeat last 2 rows 3 more times"."""
+
+    line: int
+    last: int
+    times: int
+    count: Instruction | None
+    label = ""
+
+    def rows_added(self):
+        return self.last * self.times
+
+    def rows(self, recent):
+        latest_first = list(islice(reversed(recent), self.last))
+        for time in range(1, self.times + 1):
+            for row, number in reversed(latest_first):
+                yield row, number, (self.line, time)
+
 
 def read(text):
-    """Returns a pattern's rows, or raises NotationError for the first that can't be read."""
-    rows = []
+    """Returns a pattern's rows and Repeats, or raises NotationError for the first that can't be read."""
+    lines, rows_before = [], 0
     for number, line in _lines(text.removeprefix("\ufeff")):
         line = " ".join(line.partition("#")[0].split())
         if not line:
@@ -55,25 +83,29 @@ def read(text):
         label, _, body = line.partition(":") if ":" in line else ("", "", line)
         try:
             label = _label(label.strip())
-            rows.append(_row(number, label, body.removesuffix(".").strip()))
+            lines.append(_row_or_repeat(number, label, body.removesuffix(".").strip(), rows_before))
+            rows_before += lines[-1].rows_added()
         except NotationError as error:
             raise NotationError(error.reason, number) from None
-    return rows
+    return lines
 
 
-def unroll(rows):
-    """Yields (row, number, repeat, instruction) in knitting order.
+def unroll(lines):
+    """Yields (row, number, repeat, again, instruction) in knitting order.
 
-    `number` is None outside a range of rows, and `repeat` is None outside a repeat.
+    `number` is None outside a range of rows, and `repeat` is None outside repeated brackets.
+    `again` is the line of the Repeat that's knitting the row and which time this is, or None.
     """
-    for row in rows:
-        for number in row.numbers or [None]:
+    recent = deque(maxlen=MOST_ROWS)  # A Repeat that knits anything can reach no further back.
+    for line in lines:
+        for row, number, again in line.rows(recent):
+            recent.append((row, number))
             for phrase in row.phrases:
                 for repeat in range(1, phrase.times + 1):
                     for instruction in phrase.instructions:
-                        yield row, number, repeat if phrase.times > 1 else None, instruction
-        if row.count:
-            yield row, None, None, row.count
+                        yield row, number, repeat if phrase.times > 1 else None, again, instruction
+        if line.count:
+            yield line, None, None, None, line.count
 
 
 def _lines(text):
@@ -83,10 +115,23 @@ def _lines(text):
             yield number, line
 
 
-def _row(line, label, body):
+def _row_or_repeat(line, label, body, rows_before):
     numbers = _row_numbers(label)
     body, count = _cut_count(body)
-    return Row(line, label, numbers, _phrases(body), count)
+    found = _match(f"rep(?:eat)? last (?:row|{NUMBER} rows?) {NUMBER} more times?", body)
+    if not found:
+        return Row(line, label, numbers, _phrases(body), count)
+
+    if label:
+        raise NotationError("a Repeat can't have a label")
+    repeat = Repeat(line, _number(found[1] or "1"), _number(found[2]), count)
+    if repeat.last == 0:
+        raise NotationError("a Repeat has to name at least 1 row")
+    if repeat.last > rows_before:
+        raise NotationError(f"a Repeat can't name more rows than the {rows_before:,} that came before it")
+    if repeat.rows_added() > MOST_ROWS:
+        raise NotationError(f"a Repeat may add {MOST_ROWS:,} rows at most")
+    return repeat
 
 
 def _cut_count(body):
