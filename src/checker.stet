@@ -11,20 +11,23 @@ pub data Stop { instruction: Instruction, refusal: Refusal?, older_refusal: Text
 // What each checker had at the stop, or at the end of the pattern if there was none.
 pub data Outcome { knitting: Needles, counts: Tally, stop: Stop? }
 
-// The line at which the pattern would make too many stitches.
-pub data TooLarge { line: Size, again: Again? }
+// The line at which a size would make too many stitches.
+pub data TooLarge { size: Text?, line: Size, again: Again? }
 
-pub fn check(text: Str) -> Outcome {
-  // The reader gets the whole pattern, once.
-  claim before Reader.open(opened) { opened == text and Reader.open never called }
+pub fn check_size(edit reader: Reader, size: Text?) -> Outcome {
+  // The size is read from its start, once, and knitted from empty needles.
+  claim before Reader.rewind(_, started) { started == size and Reader.rewind never called }
+  claim before Reader.next(_) { Reader.rewind called }
+  claim before knitter.follow(knitting, _) {
+    knitter.follow called or identical(knitting, Needles.new())
+  }
 
-  // The check fails only if the reader does, or at the line that would make too many stitches.
-  claim fails == ((Reader.open failed _) or fails TooLarge)
+  // The check fails only at the line that would make too many stitches.
+  claim fails == (fails TooLarge)
   claim (fails TooLarge) == (knitter.follow failed TooManyStitches(_))
-  claim if fails TooLarge { line, again } {
+  claim if fails TooLarge(passed) {
     last Reader.next returned some(instruction)
-      and instruction.line == line
-      and instruction.again == again
+      and passed == TooLarge { size, line: instruction.line, again: instruction.again }
   }
 
   // Nothing is knitted after either checker has refused an instruction.
@@ -57,7 +60,7 @@ pub fn check(text: Str) -> Outcome {
       or (last Counter.tally returned counts and identical(counts, result.counts))
   }
 
-  // A pattern passes only if it was followed to its end, and the two agree there.
+  // A size passes only if it was followed to its end, and the two agree there.
   claim if succeeds and result.stop is none {
     last Reader.next returned none
       and Tally.of(result.knitting) == result.counts
@@ -80,7 +83,8 @@ pub fn check(text: Str) -> Outcome {
       and reason == stop.older_refusal
   }
 
-  var reader = Reader.open(text), counter = Counter.start(), knitting = Needles.new()
+  reader.rewind(size)
+  var counter = Counter.start(), knitting = Needles.new()
   var counts = Tally.of(knitting)
   loop {
     // They agreed after every earlier instruction, so a difference that's found is the first.
@@ -90,7 +94,7 @@ pub fn check(text: Str) -> Outcome {
 
     instruction = reader.next() else return Outcome { knitting, counts, stop: none }
     refusal = try_to_follow(edit knitting, instruction.action) catch TooManyStitches(_) {
-      fail TooLarge { line: instruction.line, again: instruction.again }
+      fail TooLarge { size, line: instruction.line, again: instruction.again }
     }
 
     older_refusal = counter.follow(reader)

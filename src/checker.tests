@@ -1,5 +1,6 @@
 import ./model { Model }
 import ./moves { Move, Opening }
+import ./one_size { check }
 import ./pattern { Kind }
 import ./sketch
 import ./drawing

@@ -1,8 +1,8 @@
-import ./checker
+import ./one_size
 
 // The last instruction of each pattern here stops the check.
 fn lines(text: Str) -> List<Text> {
-  outcome = checker.check(text)
+  outcome = one_size.check(text)
   draw(outcome.knitting, outcome.counts).lines().map(line => "{line}")
 }
 

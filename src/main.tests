@@ -209,3 +209,21 @@ test "a Repeat that would make too many stitches gives its line and the row's" w
     )
   )
 }
+
+test "each size is checked from empty needles, even if an earlier one stopped" with scenarios {
+  rows = "co 3, pm a\nhold 1 on b, {each("k2", "k3")}"
+  with_tool(() => {
+    alone = run_command("", input: "\n{rows}")
+    expect run_command("", input: "Sizes: S (m)\n{rows}")
+      == CommandResult { ..alone, stdout: "Size S\n{alone.stdout}\nSize m\n{alone.stdout}" }
+  })
+}
+
+test "the limit on stitches names the size" with scenarios {
+  with_tool(
+    () => expect_complaint(
+      "Sizes: S (M)\nco 10000001",
+      "line 2: a pattern may make 10,000,000 stitches at most, and size S would make more",
+    )
+  )
+}

@@ -6,9 +6,9 @@ REACHES = {"times": Reach.times, "end": Reach.before_end, "marker": Reach.before
 
 
 class Reader:
-    def __init__(self, lines):
-        self.instructions = reader.unroll(lines)
-        self.latest = None
+    def __init__(self, sizes):
+        self.lines_by_size = {size.name: size.lines for size in sizes}
+        self.rewind(sizes[0].name)
 
     @staticmethod
     def open(text):
@@ -16,6 +16,13 @@ class Reader:
             return Reader(reader.read(text))
         except reader.NotationError as error:
             raise Unreadable(error.line, error.reason) from None
+
+    def sizes(self):
+        return list(self.lines_by_size)
+
+    def rewind(self, size):
+        self.instructions = reader.unroll(self.lines_by_size[size])
+        self.latest = None
 
     def next(self):
         following = next(self.instructions, None)

@@ -289,6 +289,40 @@ test "a Repeat can reach back 10,000 rows" {
   expect actions("rm\n{rows}Repeat last 10000 rows 1 more time") == actions("rm\n{rows}{rows}")
 }
 
+fn sizes_in(text: Str) -> List<Text?> { Reader.open(text).sizes() }
+
+test "sizes are named as written, in order" {
+  expect sizes_in("co 4") == [none]
+  expect sizes_in("# A hat\n\nSizes: S (m, L)\nco 4") == ["S", "m", "L"]
+  expect sizes_in("SIZES :2XS(6-9 ,Bébé,K2 ).") == ["2XS", "6-9", "Bébé", "K2"]
+}
+
+test "a pattern may have 2 to 20 sizes" {
+  size_count = each(1..=22)
+  others = List.filled_by(size_count - 1, at => "{at}").join(", ")
+  expect slip_in("Sizes: S ({others})")?.line == if 2 <= size_count <= 20 { none } else { 1 }
+}
+
+test "sizes that are malformed, or have the same name, can't be read" {
+  names =
+    each("", "S", "S, M", "S (M", "S (M,)", "S (M) L", "S (X L)", "S (X_L)", "S (M, s)", "co 4")
+  expect slip_in("Sizes: {names}\nco 4")?.line == 1
+}
+
+test "the sizes come once, before any row" {
+  expect slip_in("{each("co 4", "Sizes: S (M)")}\nsizes: S (M)")
+    == Unreadable { line: 2, reason: `"Sizes:" can only come once, before any row` }
+}
+
+test "a label can have the word size only if the pattern has no sizes" {
+  for label in ["Size M only", "Row 3 (all SIZES)", "Size2", "One-size hem", "Size"] {
+    expect slip_in("Sizes: S (M)\n{label}: co 4")?.line == 2
+    expect actions("{label}: co 4") == actions("co 4")
+  }
+
+  expect actions("Sizes: S (M)\nOversize, sized up: co 4") == actions("co 4")
+}
+
 test "a missing comma is refused, and its neighbors are quoted" (first: Move, second: Move) {
   text = "{first.text()} {second.text()}"
   _ = Reader.open("k1, {text}, k1") catch e {
@@ -322,6 +356,7 @@ test "no text crashes the reader" (fragments: List<Fragment>, rest: Text) {
   text = fragments.map(fragment => fragment.text).join("")
   _ = Reader.open(text) catch _ {}
   _ = Reader.open(text + rest) catch _ {}
+  _ = Reader.open("Sizes: S{text}{rest}") catch _ {}
 }
 
 // Returns the counts at the end or at the first refusal, and the reason for that.

@@ -26,7 +26,8 @@ pub fn describe(outcome: Outcome) -> Text {
 
 pub fn describe_limit(passed: TooLarge) -> Text {
   limit = "a pattern may make {max_stitches.with_commas()} stitches at most"
-  "line {passed.line}{which_time(passed.again)}: {limit}"
+  size = passed.size.map(name => ", and size {name} would make more") else ""
+  "line {passed.line}{which_time(passed.again)}: {limit}{size}"
 }
 
 fn account(knitting: Needles) -> Text {

@@ -1,6 +1,7 @@
 import ./moves { Few, Move, Opening }
+import ./one_size
 
-fn report_on(text: Str) -> Text { describe(checker.check(text)) }
+fn report_on(text: Str) -> Text { describe(one_size.check(text)) }
 
 test "a sound pattern's report accounts for every stitch" {
   expect report_on("co 10\nbo 1, hold 3 on a, k3tog x 2").lines() == [
@@ -69,7 +70,7 @@ test reason_for {
 
 // What the two checkers say of the end of a pattern.
 fn reasons(text: Str) -> Text {
-  stop = checker.check("{text}, turn").stop else return "it goes ahead"
+  stop = one_size.check("{text}, turn").stop else return "it goes ahead"
   opinions(stop)
     .lines()
     .map(line => line.trim_prefix("By stitches: ").trim_prefix("By counts: "))
@@ -144,7 +145,7 @@ test "a holder or a held marker that only one checker has is flagged" {
 // A range gets the report of its rows written out, but for the words that say where it stopped.
 fn compare_with_written_out(opening: Opening, row: Str, first: Int, last: Int) {
   label = "Rows {first}-{last}"
-  outcome = checker.check("{opening.text}, turn\n" + "{row}\n".repeat(last - first + 1))
+  outcome = one_size.check("{opening.text}, turn\n" + "{row}\n".repeat(last - first + 1))
   var expected = describe(outcome)
   if outcome.stop is some(Stop { instruction, .. }) {
     repeat = instruction.repeat.map(number => "repeat {number} of ") else ""

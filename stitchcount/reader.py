@@ -7,12 +7,15 @@ from typing import NamedTuple
 LARGEST_NUMBER = 2**32 - 1
 MOST_REPEATS = 10_000
 MOST_ROWS = 10_000
+MOST_SIZES = 20
 
 NUMBER = r"([0-9]+)"
 TIMES = f"x ?{NUMBER}"
 NAME = r"(\w[\w-]*)"
 LETTER = r"[^\W\d_]"
 ROWS = f"(?<!{LETTER})rows(?!{LETTER})"
+SIZES = f"(?<!{LETTER})sizes?(?!{LETTER})"
+SIZE_NAME = r"(?:[^\W_]|-)+"
 THROUGH = " ?(?:-|\N{EN DASH}|to) ?"
 
 
@@ -73,21 +76,42 @@ class Repeat(NamedTuple):
                 yield row, number, (self.line, time)
 
 
+class Size:
+    """The rows and Repeats of one size. A pattern without "Sizes:" has one size, whose name is None."""
+
+    def __init__(self, name=None):
+        self.name = name
+        self.lines = []
+        self.rows_so_far = 0
+
+    def add(self, line):
+        self.lines.append(line)
+        self.rows_so_far += line.rows_added()
+
+
 def read(text):
-    """Returns a pattern's rows and Repeats, or raises NotationError for the first that can't be read."""
-    lines, rows_before = [], 0
+    """Returns a pattern's sizes, or raises NotationError for the first line that any of them can't read."""
+    sizes = [Size()]
     for number, line in _lines(text.removeprefix("\ufeff")):
         line = " ".join(line.partition("#")[0].split())
         if not line:
             continue
         label, _, body = line.partition(":") if ":" in line else ("", "", line)
+        body = body.removesuffix(".").strip()
         try:
             label = _label(label.strip())
-            lines.append(_row_or_repeat(number, label, body.removesuffix(".").strip(), rows_before))
-            rows_before += lines[-1].rows_added()
+            if label.lower() == "sizes":
+                if sizes[0].name or sizes[0].lines:
+                    raise NotationError('"Sizes:" can only come once, before any row')
+                sizes = _sizes(body)
+            elif sizes[0].name and re.search(SIZES, label.lower()):
+                raise NotationError(f'"{label}" can\'t be a label, since every size knits every row')
+            else:
+                for size in sizes:
+                    size.add(_row_or_repeat(number, label, body, size))
         except NotationError as error:
             raise NotationError(error.reason, number) from None
-    return lines
+    return sizes
 
 
 def unroll(lines):
@@ -115,7 +139,19 @@ def _lines(text):
             yield number, line
 
 
-def _row_or_repeat(line, label, body, rows_before):
+def _sizes(body):
+    if not re.fullmatch(rf"{SIZE_NAME} ?\( ?{SIZE_NAME}(?: ?, ?{SIZE_NAME})* ?\)", body):
+        form = 'Write two or more names of letters, digits and hyphens, as in "S (M, L)"'
+        raise NotationError(f'can\'t read the sizes "{body}". {form}')
+    names = re.findall(SIZE_NAME, body)
+    if len(names) > MOST_SIZES:
+        raise NotationError(f"a pattern may have {MOST_SIZES} sizes at most")
+    if len({name.casefold() for name in names}) < len(names):
+        raise NotationError("two sizes have the same name")
+    return [Size(name) for name in names]
+
+
+def _row_or_repeat(line, label, body, size):
     numbers = _row_numbers(label)
     body, count = _cut_count(body)
     found = _match(f"rep(?:eat)? last (?:row|{NUMBER} rows?) {NUMBER} more times?", body)
@@ -127,8 +163,8 @@ def _row_or_repeat(line, label, body, rows_before):
     repeat = Repeat(line, _number(found[1] or "1"), _number(found[2]), count)
     if repeat.last == 0:
         raise NotationError("a Repeat has to name at least 1 row")
-    if repeat.last > rows_before:
-        raise NotationError(f"a Repeat can't name more rows than the {rows_before:,} that came before it")
+    if repeat.last > size.rows_so_far:
+        raise NotationError(f"a Repeat can't name more rows than the {size.rows_so_far:,} that came before it")
     if repeat.rows_added() > MOST_ROWS:
         raise NotationError(f"a Repeat may add {MOST_ROWS:,} rows at most")
     return repeat
