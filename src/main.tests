@@ -227,3 +227,121 @@ test "the limit on stitches names the size" with scenarios {
     )
   )
 }
+
+test "a graded raglan passes in every size" with scenarios {
+  input = """
+    Sizes: S (M, L)
+    Cast on: co 2, pm a, co 8 (10, 12), pm b, co 30 (34, 38), pm c, co 8 (10, 12), pm d, co 2 [50 (58, 66) sts]
+    Row 1: (k to 1 before m, kfb, sm, kfb) x 4, k to end [58 (66, 74) sts]
+    Row 2: p to end
+    Repeat last 2 rows 19 (21, 24) more times [210 (234, 266) sts].
+    Divide: k to m, rm, hold 48 (54, 62) on left, rm, co 6(8,8), k to m, rm, hold to m on right, rm, co 6 (8, 8), k to end [126 (142, 158) sts]
+    Body rows 1-10: (k2 (2, 3), p2 (2, 3)) to last 2, k2
+    bo to end [0 sts]
+    """
+  with_tool(() => expect_report(input, 0, [
+    "Size S",
+    "The two checks agree to the end.",
+    "6,796 stitches made: 0 on the needles, 96 on holders, 6,574 worked into others, 126 finished off.",
+    "",
+    "Size M",
+    "The two checks agree to the end.",
+    "8,220 stitches made: 0 on the needles, 108 on holders, 7,970 worked into others, 142 finished off.",
+    "",
+    "Size L",
+    "The two checks agree to the end.",
+    "10,304 stitches made: 0 on the needles, 124 on holders, 10,022 worked into others, 158 finished off.",
+  ]))
+}
+
+test "a count that's wrong in one size fails the pattern" with scenarios {
+  input = """
+    Sizes: S (M, L)
+    co 20 (24, 28)
+    Row 1: kfb, k to last 1, kfb [22 (26, 30) sts]
+    Row 2: p to end
+    Repeat last 2 rows 3 (4, 6) more times [28 (36, 42) sts]
+    """
+  with_tool(() => expect_report(input, 1, [
+    "Size S",
+    "The two checks agree to the end.",
+    "220 stitches made: 28 on the needles, 0 on holders, 192 worked into others, 0 finished off.",
+    "",
+    "Size M",
+    `Line 5, at "[28 (36, 42) sts]": the printed count is wrong.`,
+    "By stitches: it says 36, but the needles have 34 stitches.",
+    "By counts: says 36, has 34.",
+    "",
+    "By stitches  O=nnnnn(24)nnnnn=>  <==O",
+    "By counts              O=(34)=>  <==O",
+    "Key: n p, [name] marker, (9) nine stitches. The row starts at the right.",
+    "",
+    "              By stitches  By counts",
+    "Left needle   34           34",
+    "Right needle  0            0",
+    "",
+    "Size L",
+    "The two checks agree to the end.",
+    "532 stitches made: 42 on the needles, 0 on holders, 490 worked into others, 0 finished off.",
+  ]))
+}
+
+test "the exit code is the highest of any size" with scenarios {
+  input = """
+    # One size is short, one has a marker in a decrease, and one is sound.
+    sizes: 2XS (M, 6-9)
+    co 3, pm side, co 1 (3, 5)
+    Row 1: k3 (2, 2), k2tog x 1 (1, 1), k to end
+    """
+  with_tool(() => expect_report(input, 3, [
+    "Size 2XS",
+    `Line 4, Row 1, at "k2tog x 1 (1, 1)": this can't be knitted.`,
+    "By stitches: it needs 2, but the left needle has 1 stitch.",
+    "By counts: needs 2, has 1.",
+    "",
+    "By stitches  O=u=>  <=vv[side]v=O",
+    "By counts  O=(1)=>  <=(2)[side](1)=O",
+    "Key: u co, v k, [name] marker, (9) nine stitches. The row starts at the right.",
+    "",
+    "              By stitches  By counts",
+    "Left needle   1            1",
+    "Right needle  3            3",
+    "Marker side   after 1      after 1",
+    "",
+    "Size M",
+    `Line 4, Row 1, at "k2tog x 1 (1, 1)": the two checks disagree.`,
+    "By stitches: marker side is in the middle of a decrease.",
+    "By counts: it can be followed.",
+    "",
+    "By stitches  O=uuu[side]u=>  <=vv=O",
+    "By counts           O=(2)=>  <=(1)[side](2)=O",
+    "Key: u co, v k, [name] marker, (9) nine stitches. The row starts at the right.",
+    "",
+    "              By stitches  By counts",
+    "Left needle   4            2          <- differs",
+    "Right needle  2            3          <- differs",
+    "Marker side   after 3      after 2    <- differs",
+    "",
+    "Size 6-9",
+    "The two checks agree to the end.",
+    "15 stitches made: 7 on the needles, 0 on holders, 8 worked into others, 0 finished off.",
+  ]))
+}
+
+test "if any size can't be read or passes a limit, none gets a report" with scenarios {
+  too_large = "a pattern may make 10,000,000 stitches at most, and size L would make more"
+  (input, message) = each(
+    (
+      "Sizes: S (M, L)\nco 10 (12, 14)\nk11\nk2 (3), k to end\n",
+      `line 4: "2 (3)" needs one number for each of the 3 sizes`,
+    ),
+    (
+      "Sizes: S (M)\nco 10\nRows 1-2: k to end\nRepeat last 2 rows 5000 (5001) more times\n",
+      "line 4: a Repeat may add 10,000 rows at most",
+    ),
+  )
+  with_tool(() => {
+    expect_complaint(input, message)
+    expect_complaint("Sizes: S (M, L)\nco 1 (2, 10000001)\nk2", "line 2: {too_large}")
+  })
+}

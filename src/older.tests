@@ -323,6 +323,92 @@ test "a label can have the word size only if the pattern has no sizes" {
   expect actions("Sizes: S (M)\nOversize, sized up: co 4") == actions("co 4")
 }
 
+fn actions_of_size(text: Str, size: Str) -> List<Action> {
+  var reader = Reader.open(text), all = List<Action>()
+  reader.rewind(size)
+  while reader.next() is some(instruction) { all.push(instruction.action) }
+  all
+}
+
+// Every place where a count can stand.
+const counted_lines: List<Text> = [
+  "co N",
+  "kN",
+  "p N",
+  "slN",
+  "bo N",
+  "m1 x N",
+  "k2tog xN",
+  "kN x N",
+  "k to last N",
+  "k to N before m",
+  "hold N on a1",
+  "hold to last N on a",
+  "hold to N before m on a",
+  "(kN, pN) x N",
+  "(yo x N, k1) to last N",
+  "(kN, turn) x N",
+  "(hold N on a, rejoin a) x 2",
+  "k1 [N sts].",
+  "Rep last row N more times [N sts]",
+]
+
+test "any count may be graded, and each size gets its own number" {
+  graded = each("2 (0, 3)", "2(0,3)", "02 ( 0 , 003 )")
+  for line in counted_lines {
+    for (size, number) in [("S", "2"), ("M", "0"), ("L", "3")] {
+      expect actions_of_size("Sizes: S (M, L)\nk1\n{line.replace("N", graded)}", size)
+        == actions("k1\n{line.replace("N", number)}")
+    }
+  }
+}
+
+test "a graded count needs sizes, and exactly one number for each" {
+  for line in counted_lines {
+    expect slip_in("k1\n{line.replace("N", "1 (1, 1)")}")
+      == Unreadable { line: 2, reason: `"1 (1, 1)" is graded, but no "Sizes:" came before it` }
+    for graded in [
+      "1 (1)", "1 (1, 1, 1)", "1 (1,)", "1 (1 1)", "1 (1, -)", "(1, 1, 1)", "1 (1, 1)1",
+      "1 (1, 1) (1, 1)", "1 (1, 4294967296)",
+    ] {
+      expect slip_in("Sizes: S (M, L)\nk1\n{line.replace("N", graded)}")?.line == 3
+    }
+  }
+}
+
+test "labels, names and the digits of a stitch aren't graded" {
+  row = each(
+    "Rows 1-2 (4): k1",
+    "pm a1 (2)",
+    "rejoin 1 (2)",
+    "hold 1 on 1 (2)",
+    "m1 (1)",
+    "(m1(1), k1) x 2",
+    "k2 (3)tog",
+    "k2tog (3)",
+  )
+  expect slip_in("Sizes: S (M)\n{row}")?.line == 2
+  expect instructions("Sizes: S (M)\nRow 5 (7, 9): k1")[0].label == "Row 5 (7, 9)"
+}
+
+test "brackets are quoted as written if there are sizes, and otherwise as they always were" {
+  expect instructions("Sizes: S (M)\n(K2(3), SM) x 2")[0].text == "K2(3)"
+  expect instructions("(K2, SM) x 2")[0].text == "k2"
+}
+
+test "each size has its own limits and rows, and the first line that any can't read is given" {
+  (rows, line) = each(
+    ("(turn) x 10000 (10000)\n(turn) x 1 (10001)", 3),
+    ("k1\nRep last row 10000 (10000) more times\nRep last row 1 (10001) more times", 4),
+    (
+      "k1\nRep last row 1 (0) more time\nRep last 2 (1) rows 0 more times\nRep last 2 rows 0 more times",
+      5,
+    ),
+    ("k1\nRep last 1 (0) rows 1 more time\nRep last 0 (1) rows 1 more time", 3),
+  )
+  expect slip_in("Sizes: S (M)\n{rows}")?.line == line
+}
+
 test "a missing comma is refused, and its neighbors are quoted" (first: Move, second: Move) {
   text = "{first.text()} {second.text()}"
   _ = Reader.open("k1, {text}, k1") catch e {
@@ -356,6 +442,7 @@ test "no text crashes the reader" (fragments: List<Fragment>, rest: Text) {
   text = fragments.map(fragment => fragment.text).join("")
   _ = Reader.open(text) catch _ {}
   _ = Reader.open(text + rest) catch _ {}
+  _ = Reader.open("Sizes: S (M)\nk1\n{text}") catch _ {}
   _ = Reader.open("Sizes: S{text}{rest}") catch _ {}
 }
 

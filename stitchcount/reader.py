@@ -10,7 +10,9 @@ MOST_ROWS = 10_000
 MOST_SIZES = 20
 
 NUMBER = r"([0-9]+)"
-TIMES = f"x ?{NUMBER}"
+GRADES = r"(?<=[0-9]) ?\( ?[0-9]+(?: ?, ?[0-9]+)* ?\)"  # the " (24, 28)" of "20 (24, 28)"
+COUNT = f"([0-9]+(?:{GRADES})?)"
+TIMES = f"x ?{COUNT}"
 NAME = r"(\w[\w-]*)"
 LETTER = r"[^\W\d_]"
 ROWS = f"(?<!{LETTER})rows(?!{LETTER})"
@@ -79,14 +81,30 @@ class Repeat(NamedTuple):
 class Size:
     """The rows and Repeats of one size. A pattern without "Sizes:" has one size, whose name is None."""
 
-    def __init__(self, name=None):
+    def __init__(self, name=None, index=0, size_count=1):
         self.name = name
+        self.index = index
+        self.size_count = size_count
         self.lines = []
         self.rows_so_far = 0
 
     def add(self, line):
         self.lines.append(line)
         self.rows_so_far += line.rows_added()
+
+    def number(self, count):
+        return _number(self.digits(count))
+
+    def digits(self, count):
+        """Returns this size's part of a count such as "20" or "20 (24, 28)"."""
+        if "(" not in count:
+            return count
+        if not self.name:
+            raise NotationError(f'"{count}" is graded, but no "Sizes:" came before it')
+        grades = re.findall(NUMBER, count)
+        if len(grades) != self.size_count:
+            raise NotationError(f'"{count}" needs one number for each of the {self.size_count} sizes')
+        return grades[self.index]
 
 
 def read(text):
@@ -148,19 +166,19 @@ def _sizes(body):
         raise NotationError(f"a pattern may have {MOST_SIZES} sizes at most")
     if len({name.casefold() for name in names}) < len(names):
         raise NotationError("two sizes have the same name")
-    return [Size(name) for name in names]
+    return [Size(name, index, len(names)) for index, name in enumerate(names)]
 
 
 def _row_or_repeat(line, label, body, size):
     numbers = _row_numbers(label)
-    body, count = _cut_count(body)
-    found = _match(f"rep(?:eat)? last (?:row|{NUMBER} rows?) {NUMBER} more times?", body)
+    body, count = _cut_count(body, size)
+    found = _match(f"rep(?:eat)? last (?:row|{COUNT} rows?) {COUNT} more times?", body)
     if not found:
-        return Row(line, label, numbers, _phrases(body), count)
+        return Row(line, label, numbers, _phrases(body, size), count)
 
     if label:
         raise NotationError("a Repeat can't have a label")
-    repeat = Repeat(line, _number(found[1] or "1"), _number(found[2]), count)
+    repeat = Repeat(line, size.number(found[1] or "1"), size.number(found[2]), count)
     if repeat.last == 0:
         raise NotationError("a Repeat has to name at least 1 row")
     if repeat.last > size.rows_so_far:
@@ -170,20 +188,20 @@ def _row_or_repeat(line, label, body, size):
     return repeat
 
 
-def _cut_count(body):
+def _cut_count(body, size):
     """Returns a line without the printed count at its end, and that count or None."""
     rest, bracket, tail = body.rpartition("[")
-    found = _match(rf"\[ ?{NUMBER} ?sts? ?\]", bracket + tail)
+    found = _match(rf"\[ ?{COUNT} ?sts? ?\]", bracket + tail)
     if not found:
         return body, None
-    return rest.strip(), Instruction(bracket + tail, "count", stitches=_number(found[1]))
+    return rest.strip(), Instruction(bracket + tail, "count", stitches=size.number(found[1]))
 
 
 def _label(text):
     """Refuses what may be instructions in front of a stray colon, since a label is never knitted."""
     for part in text.split(","):
         word = re.match(r"\W*([^\W\d]*\d*)", part)[1]
-        if _run(word) or _match("pm|sm|rm|hold|rejoin|turn", word):
+        if _run(word, Size()) or _match("pm|sm|rm|hold|rejoin|turn", word):
             raise NotationError(f'"{text}" can\'t be a label, since "{word}" begins an instruction')
     return text
 
@@ -207,23 +225,24 @@ def _row_numbers(label):
     return range(first, last + 1)
 
 
-def _phrases(body):
-    phrases = [phrase for phrase in map(_phrase, _split(body)) if phrase.times > 0]
+def _phrases(body, size):
+    phrases = [phrase for part in _split(body) if (phrase := _phrase(part, size)).times > 0]
     if not phrases or phrases[-1].instructions[-1].verb != "turn":
         phrases.append(Phrase([Instruction("end of row", "end")]))
     return phrases
 
 
 def _split(text):
-    """Splits at the commas that are outside brackets."""
+    """Splits at the commas that are outside brackets. A graded number's own are passed over."""
     parts, start, depth = [], 0, 0
-    for at, char in enumerate(text):
-        depth += (char == "(") - (char == ")")
+    for found in re.finditer(f"{GRADES}|[(),]", text):
+        at, mark = found.start(), found[0]
+        depth += (mark == "(") - (mark == ")")
         if depth > 1:
             raise NotationError("brackets can't go inside brackets")
         if depth < 0:
             raise NotationError("a bracket is closed but was never opened")
-        if char == "," and depth == 0:
+        if mark == "," and depth == 0:
             parts.append(text[start:at].strip())
             start = at + 1
     if depth:
@@ -231,60 +250,62 @@ def _split(text):
     return parts + [text[start:].strip()]
 
 
-def _phrase(text):
-    found = _match(r"\(([^)]*)\) ?(.*)", text)
+def _phrase(text, size):
+    found = re.fullmatch(rf"\(((?:{GRADES}|[^()])*)\) ?(.*)", text)
     if not found:
-        return Phrase([_instruction(text)])
+        return Phrase([_instruction(text, size)])
 
-    if (count := _match(TIMES, found[2])) and _exceeds(count[1], MOST_REPEATS):
+    if (count := _match(TIMES, found[2])) and _exceeds(size.digits(count[1]), MOST_REPEATS):
         raise NotationError(f"brackets may be repeated {MOST_REPEATS:,} times at most")
-    parts, reach = _split(found[1]), _reach(found[2])
+    # A pattern without sizes has always had these parts quoted in small letters.
+    parts, reach = _split(found[1] if size.name else found[1].lower()), _reach(found[2], size)
     if not reach:
         raise NotationError(f'can\'t tell how often to repeat "{text}"')
-    motif = tuple(map(_run, parts))
+    motif = tuple(_run(part, size) for part in parts)
     if all(motif):
         return Phrase([Instruction(text, "work", motif=motif, reach=reach)])
 
-    instructions = [_instruction(part) for part in parts]
+    instructions = [_instruction(part, size) for part in parts]
     if reach[0] != "times":
         raise NotationError(f'"{text}" has more than stitches in it, so it needs a number, as in "x 4"')
     return Phrase(instructions, reach[1])
 
 
-def _instruction(text):
+def _instruction(text, size):
     if not text:
         raise NotationError("an instruction is missing")
     if _match("sm|rm|turn", text):
         return Instruction(text, text.lower())
     if found := _match(f"(pm|rejoin) {NAME}", text):
         return Instruction(text, found[1], found[2])
-    if found := _match(f"hold {NUMBER} on {NAME}", text):
-        return Instruction(text, "hold", found[2], reach=("times", _number(found[1])))
-    if (found := _match(f"hold (to .*) on {NAME}", text)) and (reach := _reach(found[1])):
+    if found := _match(f"hold {COUNT} on {NAME}", text):
+        return Instruction(text, "hold", found[2], reach=("times", size.number(found[1])))
+    if (found := _match(f"hold (to .*) on {NAME}", text)) and (reach := _reach(found[1], size)):
         return Instruction(text, "hold", found[2], reach=reach)
-    if run := _run(text):
+    if run := _run(text, size):
         return Instruction(text, "work", motif=(run,))
-    if (found := _match("(.*?) ((?:to |x).*)", text)) and (run := _run(found[1])) and (reach := _reach(found[2])):
+    found = _match("(.*?) ((?:to |x).*)", text)
+    if found and (run := _run(found[1], size)) and (reach := _reach(found[2], size)):
         return Instruction(text, "work", motif=(run,), reach=reach)
     raise NotationError(f'can\'t read "{text}"')
 
 
-def _run(text):
+def _run(text, size):
     # Only these take a bare number, so that a slip such as "m12" isn't read as m1 twice.
-    if found := _match(f"(co|k|p|sl|bo) ?{NUMBER}", text):
-        return found[1], _number(found[2])
+    if found := _match(f"(co|k|p|sl|bo) ?{COUNT}", text):
+        return found[1], size.number(found[2])
     if found := _match(f"(co|k|p|sl|bo|yo|m1|kfb|k2tog|p2tog|ssk|k3tog)(?: {TIMES})?", text):
-        return found[1], _number(found[2] or "1")
+        return found[1], size.number(found[2] or "1")
     return None
 
 
-def _reach(text):
+def _reach(text, size):
     if found := _match(TIMES, text):
-        return "times", _number(found[1])
-    if found := _match(f"to (?:end|last {NUMBER})", text):
-        return "end", _number(found[1] or "0")
-    if found := _match(f"to (?:{NUMBER} before )?m", text):
-        return "marker", _number(found[1] or "0")
+        return "times", size.number(found[1])
+    if found := _match(f"to (?:end|last {COUNT})", text):
+        return "end", size.number(found[1] or "0")
+    if found := _match(f"to (?:{COUNT} before )?m", text):
+        return "marker", size.number(found[1] or "0")
     return None
 
 

@@ -43,8 +43,13 @@ too_large() {
   printf "$1" | "$PROGRAM" > out 2> err || code=$?
   test "$code" = 2
   test ! -s out
-  grep -qxF "stitches: line $2: a pattern may make 10,000,000 stitches at most" err
+  grep -qxF "stitches: line $2: a pattern may make 10,000,000 stitches at most${3-}" err
 }
 
 too_large 'co 10000000\nbo to end\nco 1' 3
 too_large 'co 10\nRows 1-40: kfb to end\n' 2
+
+# Each size has the limits to itself.
+passes 'Sizes: S (M)\nco 1000 (2000)\nk to end\nRep last row 9998 (4998) more times' 10,000,000
+test "$(grep -c '^10,000,000 stitches made' out)" = 2
+too_large 'Sizes: S (M, L)\nco 6000000 (6000000, 10000001)\n' 2 ', and size L would make more'
