@@ -16,14 +16,13 @@ pub data TooLarge { size: Text?, line: Size, again: Again? }
 
 pub fn check_size(edit reader: Reader, size: Text?) -> Outcome {
   // The size is read from its start, once, and knitted from empty needles.
-  claim before Reader.rewind(_, started) { started == size and Reader.rewind never called }
+  claim Reader.rewind.calls.size == 1 and Reader.rewind.calls[0].args.size == size
   claim before Reader.next(_) { Reader.rewind called }
   claim before knitter.follow(knitting, _) {
     knitter.follow called or identical(knitting, Needles.new())
   }
 
   // The check fails only at the line that would make too many stitches.
-  claim fails == (fails TooLarge)
   claim (fails TooLarge) == (knitter.follow failed TooManyStitches(_))
   claim if fails TooLarge(passed) {
     last Reader.next returned some(instruction)
@@ -65,6 +64,15 @@ pub fn check_size(edit reader: Reader, size: Text?) -> Outcome {
     last Reader.next returned none
       and Tally.of(result.knitting) == result.counts
       and result.counts.is_true_of(result.knitting)
+  }
+
+  // A size with a wrong printed count never passes.
+  claim if succeeds and result.stop is none {
+    not (knitter.follow failed _) and every knitter.follow(knitting, action) returned _ {
+      if action is :check_count(printed) {
+        printed == (knitting.left + knitting.right).count(item => item is :stitch(_))
+      }
+    }
   }
 
   // The check never stops without a cause.

@@ -38,7 +38,11 @@ pub fn check(text: Str) -> List<Finding> {
   }
 
   var reader = Reader.open(text), findings = List<Finding>()
-  for size in reader.sizes() {
+  names = reader.sizes()
+  for at, size in names {
+    invariant Reader.rewind.calls.size == at
+    invariant every earlier in 0..at { Reader.rewind.calls[earlier].args.size == names[earlier] }
+
     outcome = checker.check_size(edit reader, size)
     findings.push(Finding { size, verdict: outcome.verdict(), report: report.describe(outcome) })
   }

@@ -4,7 +4,7 @@ import ./moves { Few, Move, Opening }
 import ./one_size
 import ./pattern { Action, Again, Instruction }
 
-const names: List<Text> = ["S", "M", "L"]
+const size_names: List<Text> = ["S", "M", "L"]
 
 data Grades { by_size: [Few; 3] }
 
@@ -144,8 +144,8 @@ test "each size gets the verdict, counts and drawing of its rows written out" (
   expect findings.size == 3
   var reader = Reader.open(text)
   for size, finding in findings {
-    expect unquoted(checker.check_size(edit reader, names[size])) == unquoted(expected[size])
-    expect finding.size == names[size] and finding.verdict == expected[size].verdict()
+    expect unquoted(checker.check_size(edit reader, size_names[size])) == unquoted(expected[size])
+    expect finding.size == size_names[size] and finding.verdict == expected[size].verdict()
     expect finding.report.lines()[1..] == report.describe(expected[size]).lines()[1..]
   }
 }
