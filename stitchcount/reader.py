@@ -1,6 +1,7 @@
 """Reads the pattern notation, which README.md describes."""
 import re
 from collections import deque
+from functools import cache
 from itertools import islice
 from typing import NamedTuple
 
@@ -322,5 +323,9 @@ def _exceeds(digits, limit):
     return len(digits) > len(str(limit)) or int(digits) > limit
 
 
+# This is quicker than re's own cache, and most of reading is matching.
+_compiled = cache(re.compile)
+
+
 def _match(form, text):
-    return re.fullmatch(form, text.lower())
+    return _compiled(form).fullmatch(text.lower())
