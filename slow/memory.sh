@@ -9,6 +9,7 @@ log=$(mktemp)
 trap 'rm "$log"' EXIT
 
 # After the cast-on these make no stitches, so nothing dilutes what moving or drawing them costs.
+# There are two sizes, which should take no more than one does.
 for rows in \
   '' \
   'sl to end\nbo to end' \
@@ -18,7 +19,7 @@ for rows in \
   'sl to last 1, turn\nhold to end on a, turn, k2'
 do
   code=0
-  printf "co $stitches\n$rows\n" | /usr/bin/time -o "$log" -f %M "$PROGRAM" > /dev/null || code=$?
+  printf "Sizes: S (M)\nco $stitches\n$rows\n" | /usr/bin/time -o "$log" -f %M "$PROGRAM" > /dev/null || code=$?
   case "$rows" in *', k'?) test "$code" = 1 ;; *) test "$code" = 0 ;; esac
   bytes=$(($(tail -n 1 "$log") * 1024 / stitches))
   printf '%s bytes a stitch: %s\n' "$bytes" "$rows"

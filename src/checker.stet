@@ -19,7 +19,8 @@ pub fn check_size(edit reader: Reader, size: Text?) -> Outcome {
   claim Reader.rewind.calls.size == 1 and Reader.rewind.calls[0].args.size == size
   claim before Reader.next(_) { Reader.rewind called }
   claim before knitter.follow(knitting, _) {
-    knitter.follow called or identical(knitting, Needles.new())
+    knitter.follow called
+      or (knitting.made == 0 and knitting.row().is_empty() and knitting.holders.is_empty())
   }
 
   // The check fails only at the line that would make too many stitches.

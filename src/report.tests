@@ -177,3 +177,10 @@ test "a range gets the verdict, counts and drawing of its rows written out" (
     }
   }
 }
+
+test "a stop says which time it is, after the brackets' repeat and the row" {
+  time = each(1..=5)
+  text = "co {2 * time + 1}\nRows 4-4: (bo 1, k0 x 1) x 2, k to end\nRep last row 9 more times"
+  expect report_on(text).lines()[0]
+    == "Line 2, Rows 4-4, at \"bo 1\" in repeat 2 of row 4 (line 3, time {time}): this can't be knitted."
+}
