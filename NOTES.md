@@ -1,8 +1,7 @@
 # Notes
 
 ## Open questions
-- **May a row still be labeled `Sizes:`?** `Sizes: co 10` used to be knitted. Any line with just that label is now taken for the list of sizes, so this one can't be read.
-- **Should brackets be quoted as written in every pattern?** A stop inside `(K to m, SM) x 2` has always been quoted in small letters, as `k to m`. With `Sizes:` it's quoted as written. Without, it's still in small letters, so that old reports don't change.
+- **Where on the holder does `hold 2 more` put its stitches?** The ticket doesn't say, so rule 4 decides. They go where they lie in the fabric: before the stitches that the holder has, after them, between them or on both sides. They needn't be next to those, so one holder may take from both edges of a piece.
 
 ## Rules that must always hold
 1. No stitch is lost or counted twice. Every stitch made is in exactly one place: on a needle, on a holder, worked into another stitch or finished off.
@@ -19,6 +18,7 @@
 12. A pattern passes only if every size does, and every printed count is true.
 13. Checking a printed count moves no stitch or marker.
 14. If any size can't be read or passes a limit, no size gets a report.
+15. A holder gains exactly the stitches that leave the needle, and loses none that it had.
 
 ## Other rules
 - The whole pattern is read first, so a slip of notation, or too many repeats or rows, is reported before any mistake in the knitting. The line given is the first that any size can't read.
@@ -32,6 +32,10 @@
 - `bo 3` uses three stitches. The loop that a knitter would be left with counts as the first stitch of the next instruction.
 - Working, binding off or holding a stitch slips any markers in front of it, so `sm` is optional there. `co`, `yo` and `m1` don't.
 - A holder takes the markers between its stitches, and not those at its two ends. A held marker is compared by its holder alone, until it's rejoined.
+- `hold 2 more` takes only the markers between its own stitches, so one that lies between those and the holder's stays on the needles. If its stitches are on both sides of the holder's, a marker there stays with the stitch before it.
+- A holder is in use from `hold`, even `hold 0`, until `rejoin`.
+- Held stitches keep their place in the fabric, between the stitches on either side. A `co`, `yo` or `m1` at that very place comes before them, unless it starts a row or follows a `hold` or `rejoin`. A decrease across it comes after them. Stitches that are rejoined somewhere else take that new place.
+- An instruction is quoted as written, capitals and all, inside brackets too.
 - `to m` works nothing if a marker is already at the left needle's tip, and nor does `to end` if only the right needle has stitches. A repeat that takes no stitches, as in `yo to end`, is refused even with no distance to go.
 - Brackets that go `to end` or `to m` may hold `k4` or `k2tog x 2`, but not `k2 x 2` or another `to`.
 - Every line turns the work, even with empty needles. To rejoin from the other side, add a `turn`.
