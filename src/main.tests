@@ -345,3 +345,24 @@ test "if any size can't be read or passes a limit, none gets a report" with scen
     expect_complaint("Sizes: S (M, L)\nco 1 (2, 10000001)\nk2", "line 2: {too_large}")
   })
 }
+
+test "a stop inside brackets is quoted with its capitals" with scenarios {
+  input = """
+    co 3, pm a, co 3
+    (K to M, SM) x 2
+    """
+  with_tool(() => expect_report(input, 1, [
+    `Line 2, at "K to M" in repeat 2: this can't be knitted.`,
+    "By stitches: there's no marker on the left needle.",
+    "By counts: no marker ahead.",
+    "",
+    "By stitches  O=uuu=>  <=[a]vvv=O",
+    "By counts    O=(3)=> [a] <=(3)=O",
+    "Key: u co, v k, [name] marker, (9) nine stitches. The row starts at the right.",
+    "",
+    "              By stitches  By counts",
+    "Left needle   3            3",
+    "Right needle  3            3",
+    "Marker a      after 3      after 3",
+  ]))
+}

@@ -391,9 +391,11 @@ test "labels, names and the digits of a stitch aren't graded" {
   expect instructions("Sizes: S (M)\nRow 5 (7, 9): k1")[0].label == "Row 5 (7, 9)"
 }
 
-test "brackets are quoted as written if there are sizes, and otherwise as they always were" {
+test "brackets are quoted as written, with or without sizes" {
   expect instructions("Sizes: S (M)\n(K2(3), SM) x 2")[0].text == "K2(3)"
-  expect instructions("(K2, SM) x 2")[0].text == "k2"
+  expect instructions("(K2, SM) x 2")[0].text == "K2"
+  expect actions("(K2, SM, PM Side) x 2") == actions("(k2, sm, pm side) x 2")
+  expect slip_in("(Knit 2, SM) x 2")?.reason == `can't read "Knit 2"`
 }
 
 test "each size has its own limits and rows, and the first line that any can't read is given" {

@@ -258,8 +258,7 @@ def _phrase(text, size):
 
     if (count := _match(TIMES, found[2])) and _exceeds(size.digits(count[1]), MOST_REPEATS):
         raise NotationError(f"brackets may be repeated {MOST_REPEATS:,} times at most")
-    # A pattern without sizes has always had these parts quoted in small letters.
-    parts, reach = _split(found[1] if size.name else found[1].lower()), _reach(found[2], size)
+    parts, reach = _split(found[1]), _reach(found[2], size)
     if not reach:
         raise NotationError(f'can\'t tell how often to repeat "{text}"')
     motif = tuple(_run(part, size) for part in parts)
