@@ -1,6 +1,7 @@
 // A plain knitter, written from README.md and NOTES.md, for tests to compare the real one with.
 // It has one row in place of two needles, and really turns its holders. It's too slow to come near
 // the limit on stitches, and so leaves that out.
+import ./gaps { Gap }
 import ./knitter { Refusal }
 import ./needles { Item, Needles, Worked }
 import ./pattern { Action, Kind, Reach }
@@ -9,10 +10,14 @@ import ./tally { Spot, Tally }
 pub type Piece = stitch(number: Size, kind: Kind) | marker(Text)
 
 // The row and the holders are in knitting order. The pieces before `tips` are on the right needle.
+// The fabric has the row's stitches and all that's held, in order, and its first `passed` pieces
+// are behind the tips.
 pub data Model {
   row: List<Piece> = [],
   tips: Size = 0,
   holders: Map<Text, List<Piece>> = Map(),
+  fabric: List<Piece> = [],
+  passed: Size = 0,
   made: Size = 0,
   worked: List<Worked> = [],
   finished: List<Size> = [],
@@ -20,7 +25,7 @@ pub data Model {
 
 // The real knitting in the model's terms. This is only for comparing the two.
 pub fn Model.of(knitting: Needles) -> Model {
-  Model {
+  model = Model {
     row: pieces(knitting.right + knitting.left.reversed()),
     tips: knitting.right.size,
     holders: Map.of(knitting.holders.keys(), name => {
@@ -31,6 +36,43 @@ pub fn Model.of(knitting: Needles) -> Model {
     worked: knitting.worked,
     finished: knitting.finished,
   }
+
+  var unplaced = copy model.holders
+  behind = filled(slots(knitting.right, knitting.gaps.right), edit unplaced)
+  ahead = filled(slots(knitting.left, knitting.gaps.left).reversed(), edit unplaced)
+  Model { ..model, fabric: behind + ahead, passed: behind.size }
+}
+
+type Slot = live(Piece) | held(holder: Text, size: Size)
+
+// A needle's stitches and gaps, from its knob.
+fn slots(needle: [Item], gaps: [Gap]) -> List<Slot> {
+  var found = anchored(gaps, none)
+  for piece in pieces(needle) {
+    :stitch(number, _) = piece else continue
+    found.push(:live(piece))
+    found.append(anchored(gaps, number))
+  }
+
+  found
+}
+
+fn anchored(gaps: [Gap], anchor: Size?) -> List<Slot> {
+  gaps.filter(gap => gap.anchor == anchor).map(gap => Slot.held(gap.holder, gap.size))
+}
+
+fn filled(row: [Slot], edit holders: Map<Text, List<Piece>>) -> List<Piece> {
+  var fabric = List<Piece>()
+  for slot in row {
+    match slot {
+      :live(piece) => fabric.push(piece)
+      :held(holder, size) => {
+        for _ in 0..size { fabric.push(holders[holder].remove(0)) }
+      }
+    }
+  }
+
+  fabric
 }
 
 fn pieces(items: [Item]) -> List<Piece> {
@@ -71,12 +113,14 @@ fn Model.obey(edit self, action: Action) {
       @refuse_if_bare(reach, [])
       if count > 0 { @pass_markers() }
       var held = List<Piece>()
-      while stitches(held) < count { held.push(@row.remove(@tips)) }
+      while stitches(held) < count { held.push(@hold_next()) }
       @holders[name] = held
+      @pass_held()
     }
     :rejoin(name) => {
       held = @holders.swap_remove(name) else fail Refusal.no_holder(name)
       @row.replace_range(@tips, @tips, held)
+      @bring_to_tips(held)
     }
     :place_marker(name) => {
       if @tally().markers.has(name) { fail Refusal.marker_in_use(name) }
@@ -135,17 +179,22 @@ fn Model.work(edit self, kind: Kind) {
   }
 
   if kind is :sl {
+    @pass_held()
+    @passed += 1
     @tips += 1
     return
   }
 
   for _ in 0..takes {
+    @pass_held()
+    @fabric.remove(@passed)
     :stitch(number, _) = @row.remove(@tips) else panic("there's no marker here")
     if kind is :bo { @finished.push(number) } else { @worked.push(Worked { number, into: @made }) }
   }
 
   for _ in 0..gives {
     @put(:stitch(@made, kind))
+    @put_in_fabric(:stitch(@made, kind))
     @made += 1
   }
 }
@@ -153,6 +202,41 @@ fn Model.work(edit self, kind: Kind) {
 fn Model.put(edit self, take piece: Piece) {
   @row.insert(@tips, piece)
   @tips += 1
+}
+
+fn Model.put_in_fabric(edit self, take piece: Piece) {
+  @fabric.insert(@passed, piece)
+  @passed += 1
+}
+
+fn Model.hold_next(edit self) -> Piece {
+  if @row[@tips] is :marker(_) {
+    @put_in_fabric(@row[@tips])
+  } else {
+    @pass_held()
+    @passed += 1
+  }
+
+  @row.remove(@tips)
+}
+
+// Rejoined pieces move no further than it takes to get between the stitches at the two tips.
+fn Model.bring_to_tips(edit self, rejoined: [Piece]) {
+  behind = @row[..@tips].last_where(piece => piece is :stitch(_, _))
+  ahead = @row[@tips + rejoined.size..].first_where(piece => piece is :stitch(_, _))
+  start = @fabric.find_where(piece => piece == behind).map(at => at + 1) else 0
+  end = @fabric.find_where(piece => piece == ahead) else @fabric.size
+  before = @fabric[..start].sorted_by(piece => rejoined.has(piece))
+  after = @fabric[end..].sorted_by(piece => not rejoined.has(piece))
+  @passed = before.count(piece => not rejoined.has(piece))
+  @fabric = before + @fabric[start..end] + after
+  @fabric.retain(piece => piece is :stitch(_, _) or not rejoined.has(piece))
+  @pass_held()
+}
+
+fn Model.pass_held(edit self) {
+  next = @row[@tips..].first_where(piece => piece is :stitch(_, _))
+  while @fabric.get(@passed) != next { @passed += 1 }
 }
 
 fn Model.pass_markers(edit self) {
@@ -163,6 +247,9 @@ fn Model.turn(edit self) {
   @row.reverse()
   @tips = @row.size - @tips
   for name in @holders.keys() { @holders[name].reverse() }
+  @fabric.reverse()
+  @passed = @fabric.size - @passed
+  if stitches(@row[..@tips]) == 0 { @pass_held() }
 }
 
 pub fn Model.tally(self) -> Tally {

@@ -1,5 +1,6 @@
 // The knitting itself: every stitch that has been made, and the moves that hands can make with
 // them.
+import ./gaps { Gaps }
 import ./pattern { Kind }
 
 // The most stitches that a pattern may make. This limit is the magazine's.
@@ -20,6 +21,7 @@ pub type Needles {
   pub readonly left: List<Item> = [],
   pub readonly right: List<Item> = [],
   pub readonly holders: Map<Text, Holder> = Map(),
+  pub readonly gaps: Gaps = Gaps {},
   pub readonly is_turned: Bool = false,
   pub readonly made: Size = 0,
   pub readonly worked: List<Worked> = [],
@@ -29,6 +31,10 @@ pub type Needles {
   claim every number: Int { @places_of(number) == Int(0 <= number < @made) }
   // No marker is in two places.
   claim every name: Text { @places_of_marker(name) <= 1 }
+  // The fabric has a place for everything that's held.
+  claim every name: Text {
+    @gaps.room_for(name) == (@holders.get(name)?.items.size else 0)
+  }
   // A stitch is only worked into one that was really made.
   claim every entry in @worked { entry.into < @made }
   // No pattern can fill the memory with stitches.
@@ -157,12 +163,14 @@ pub fn Needles.turn(edit self) {
     ..old self,
     left: old @right,
     right: old @left,
+    gaps: @gaps,
     is_turned: not old @is_turned,
   })
 
   // An emptied needle would otherwise keep its room for a whole row.
   @left.shrink_to_fit()
   swap(edit @left, edit @right)
+  @gaps.turn(@left, @right)
   @is_turned = not @is_turned
 }
 
@@ -172,6 +180,7 @@ pub fn Needles.hold(edit self, name: Str, start: Size) {
   claim @held(name) is some(items) and @left + items == old @left
   claim @left.size == start
 
+  @gaps.open(name, start, @left, @right)
   @holders[name] = Holder { items: @left.split_off(start), was_turned: @is_turned }
 }
 
@@ -183,7 +192,9 @@ pub fn Needles.rejoin(edit self, name: Str) {
 
   var holder = @holders.swap_remove(name) else panic("there's no such holder")
   if holder.was_turned != @is_turned { holder.items.reverse() }
+  start = @left.size
   @left.append(take holder.items)
+  @gaps.close(name, start, @left, @right)
 }
 
 // Returns the marker at the left needle's tip.
@@ -269,6 +280,8 @@ pub fn Needles.work(edit self, kind: Kind) {
   for item in reverse @left.last_items(kind.takes) {
     if item is :marker(marker) { fail MarkerInTheWay { marker: marker.value } }
   }
+
+  for taken in 0..kind.takes { @gaps.pass(@left[..@left.size - taken], @right) }
 
   spec ready = @left
   prove if kind.takes > 0 { ready[ready.size - 1] is :stitch(_) }

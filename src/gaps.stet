@@ -1,0 +1,97 @@
+// Where held stitches lie in the fabric. The row closes up on the needles when they leave it, so
+// the needles can't say.
+import ./needles { Item }
+
+// A place in the row for `size` of a holder's items. Its anchor is the number of the nearest stitch
+// toward its needle's knob, if there is one. The markers on the needles play no part.
+pub data Gap { holder: Text, size: Size, anchor: Size? }
+
+// Like its items, each needle's gaps run from its knob to its tip. A holder's items fill its gaps
+// in order.
+pub data Gaps { left: List<Gap> = [], right: List<Gap> = [] }
+
+pub spec fn Gaps.room_for(self, holder: Str) -> Int {
+  room_in(@left, holder) + room_in(@right, holder)
+}
+
+spec fn room_in(gaps: [Gap], holder: Str) -> Int {
+  gaps.sum(gap => if gap.holder == holder { gap.size } else { 0 })
+}
+
+fn anchor_at_tip(needle: [Item]) -> Size? {
+  some(:stitch(stitch)) = needle.last_where(item => item is :stitch(_)) else return none
+  stitch.number
+}
+
+// Moves the gaps that are between the tips from one needle to the other.
+fn cross(edit from: List<Gap>, from_needle: [Item], edit to: List<Gap>, to_needle: [Item]) {
+  claim every name: Text {
+    room_in(from, name) + room_in(to, name) == room_in(old from, name) + room_in(old to, name)
+  }
+
+  while from.last() is some(next) and next.anchor == anchor_at_tip(from_needle) {
+    gap = from.pop() else panic("there's a last gap")
+    to.push(Gap { ..gap, anchor: anchor_at_tip(to_needle) })
+  }
+}
+
+// Goes past the gaps in front of the left needle's next stitch. This has to come before that stitch
+// leaves the needle, since it's their anchor.
+pub fn Gaps.pass(edit self, left: [Item], right: [Item]) {
+  cross(edit @left, left, edit @right, right)
+}
+
+// The needles have already changed hands. A row starts past any held stitches at its edge.
+pub fn Gaps.turn(edit self, left: [Item], right: [Item]) {
+  swap(edit @left, edit @right)
+  if anchor_at_tip(right) is none { @pass(left, right) }
+}
+
+// Keeps the place of the left needle's items, from the index `start` to its tip. That takes several
+// gaps if older ones lie among them.
+pub fn Gaps.open(edit self, holder: Str, start: Size, left: [Item], right: [Item]) {
+  require start <= left.size
+  claim every name: Text {
+    @room_for(name)
+      == (old self).room_for(name) + if name == holder { left.size - start } else { 0 }
+  }
+
+  @pass(left, right)
+  var end = left.size
+  while end > start {
+    next_anchor = @left.last()?.anchor
+    var cut = end - 1
+    while cut > start and not is_anchor(left[cut - 1], next_anchor) { cut -= 1 }
+    @right.push(Gap { holder, size: end - cut, anchor: anchor_at_tip(right) })
+    end = cut
+    @pass(left[..end], right)
+  }
+}
+
+fn is_anchor(item: Item, anchor: Size?) -> Bool {
+  item is :stitch(stitch) and stitch.number == anchor
+}
+
+// Forgets a holder, whose items are now on the left needle from the index `start`. Other holders'
+// gaps that were between the tips keep their places among those items.
+pub fn Gaps.close(edit self, holder: Str, start: Size, left: [Item], right: [Item]) {
+  proved require start + @room_for(holder) == left.size
+  claim every name: Text {
+    @room_for(name) == if name == holder { 0 } else { (old self).room_for(name) }
+  }
+
+  cross(edit @right, right, edit @left, left[..start])
+  between_tips = anchor_at_tip(left[..start])
+  var end = start
+  for edit gap in @left {
+    if gap.holder == holder {
+      end += gap.size
+    } else if gap.anchor == between_tips {
+      gap.anchor = anchor_at_tip(left[..end])
+    }
+  }
+
+  @left.retain(gap => gap.holder != holder)
+  @right.retain(gap => gap.holder != holder)
+  @pass(left, right)
+}
