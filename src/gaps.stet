@@ -95,3 +95,36 @@ pub fn Gaps.close(edit self, holder: Str, start: Size, left: [Item], right: [Ite
   @right.retain(gap => gap.holder != holder)
   @pass(left, right)
 }
+
+// Returns a holder's items together with those `added` from the left needle's tip, in the order of
+// the fabric. All three lie as they would on that needle.
+pub fn Gaps.merge(self, holder: Str, held: [Item], added: [Item]) -> List<Item> {
+  proved require @room_for(holder) == held.size
+
+  // How many held items come later in the row, for each stitch at which that changes.
+  var held_after = Map<Size?, Size>(), total = 0
+  for gap in @left {
+    if gap.holder == holder {
+      _ = held_after.get_or_insert(gap.anchor, total)
+      total += gap.size
+    }
+  }
+
+  _ = held_after.get_or_insert(anchor_at_tip(added), total)
+
+  var merged = List<Item>(), unplaced = held.size
+  for item in reverse added {
+    if item is :stitch(stitch) and held_after.get(stitch.number) is some(later) {
+      while unplaced > later {
+        unplaced -= 1
+        merged.push(held[unplaced])
+      }
+    }
+
+    merged.push(item)
+  }
+
+  for item in reverse held[..unplaced] { merged.push(item) }
+  merged.reverse()
+  merged
+}

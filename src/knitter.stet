@@ -167,6 +167,11 @@ pub fn follow(edit knitting: Needles, action: Action) {
         stops_short(old knitting.left, knitting.left, spare)
       }
     }
+    :hold_more(holder, wanted) => {
+      count = repeats(knitting.left, :times(wanted), 1)
+      if not knitting.holders.has(holder) { fail Refusal.no_holder(holder) }
+      hold_more_stitches(edit knitting, holder, count)
+    }
     :rejoin(holder) => {
       if not knitting.holders.has(holder) { fail Refusal.no_holder(holder) }
       knitting.rejoin(holder)
@@ -203,6 +208,8 @@ spec fn can_follow(knitting: Needles, action: Action) -> Bool {
       and repeats_are_clear(knitting.left, motif, times)
     :hold(holder, reach) =>
       repeats_asked(knitting.left, reach, 1) is not none and not knitting.holders.has(holder)
+    :hold_more(holder, count) =>
+      count <= stitch_count(knitting.left) and knitting.holders.has(holder)
     :rejoin(holder) => knitting.holders.has(holder)
     :place_marker(marker) => knitting.places_of_marker(marker) == 0
     :slip_marker | :remove_marker => knitting.left.last() is some(:marker(_))
@@ -454,6 +461,13 @@ fn hold_stitches(edit knitting: Needles, holder: Str, count: Size) {
 
   if count > 0 { knitting.slip_markers() }
   knitting.hold(holder, start_of_last(knitting.left, count))
+}
+
+fn hold_more_stitches(edit knitting: Needles, holder: Str, count: Size) {
+  proved require stitch_count(knitting.left) >= count and knitting.holders.has(holder)
+
+  if count > 0 { knitting.slip_markers() }
+  knitting.hold_more(holder, start_of_last(knitting.left, count))
 }
 
 // Returns the index of the stitch that's `count` from the tip, so a marker beyond it is left out.

@@ -1,5 +1,5 @@
 import ./model { Model }
-import ./moves { Few, Move, Opening }
+import ./moves { Few, Move, Name, Opening }
 import ./older { Reader }
 import ./tally { Tally }
 
@@ -69,14 +69,18 @@ fn refusal_of(edit knitting: Needles, action: Action) -> Refusal? {
   none
 }
 
+fn follow_both(edit knitting: Needles, edit plain: Model, action: Action) {
+  expect refusal_of(edit knitting, action) == plain.follow(action)
+  expect Model.of(knitting) == plain
+  expect Tally.of(knitting) == plain.tally()
+}
+
 // This passes over no kind of instruction, and goes on after a refusal.
 fn compare_with_plain(text: Str) {
   var reader = Reader.open(text)
   var knitting = Needles.new(), plain = Model {}
   while reader.next() is some(instruction) {
-    expect refusal_of(edit knitting, instruction.action) == plain.follow(instruction.action)
-    expect Model.of(knitting) == plain
-    expect Tally.of(knitting) == plain.tally()
+    follow_both(edit knitting, edit plain, instruction.action)
 
     // Increases can multiply the row again and again, and the plain knitter's time is quadratic.
     if plain.row.size > 10_000 { break }
@@ -88,6 +92,44 @@ test "every stitch, marker and refusal is a plain knitter's" (
   generated: List<Move>,
 ) {
   compare_with_plain(moves.pattern_of(opening, generated))
+}
+
+test "more stitches go on a holder as a plain knitter's do" (
+  opening: Opening,
+  steps: List<(Move, Name, Few)>,
+) {
+  var knitting = knit("{opening.text}, co 20, turn, k8, hold 2 on c, k4, turn")
+  var plain = Model.of(knitting)
+  for (move, holder, count) in steps {
+    follow_both(edit knitting, edit plain, move.action())
+    follow_both(edit knitting, edit plain, :hold_more(holder.name, u32(count)))
+    if plain.row.size > 10_000 { break }
+  }
+}
+
+type Shaping = slip(Few) | hold_more(Name, Few) | turn
+
+fn numbers(items: [Item]) -> List<Size> {
+  items.filter_map(item => if item is :stitch(stitch) { stitch.number } else { none })
+}
+
+// Slipping makes no stitches, so the fabric's order stays that of the cast-on's numbers.
+test "every holder is in the fabric's order, wherever its stitches came from" (
+  steps: List<Shaping>,
+) {
+  var knitting = knit("co 24\nhold 1 on a, sl9, hold 2 on b, hold 0 on c, sl2, turn")
+  for step in steps {
+    _ = refusal_of(edit knitting, match step {
+      :slip(count) => Move.stitches(:sl, count).action()
+      :hold_more(holder, count) => :hold_more(holder.name, u32(count))
+      :turn => :turn
+    })
+
+    for holder in Name.all {
+      held = numbers(knitting.held(holder.name) else panic("it's in use"))
+      expect held == if knitting.is_turned { held.sorted() } else { held.sorted().reversed() }
+    }
+  }
 }
 
 test "a row that grows fivefold each time" {

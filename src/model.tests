@@ -111,11 +111,15 @@ fn Model.obey(edit self, action: Action) {
       count = @repeats(reach, 1)
       if @holders.has(name) { fail Refusal.holder_in_use(name) }
       @refuse_if_bare(reach, [])
-      if count > 0 { @pass_markers() }
-      var held = List<Piece>()
-      while stitches(held) < count { held.push(@hold_next()) }
+      held = @take_off(count)
       @holders[name] = held
-      @pass_held()
+    }
+    :hold_more(name, wanted) => {
+      count = @repeats(:times(wanted), 1)
+      if not @holders.has(name) { fail Refusal.no_holder(name) }
+      added = @take_off(count)
+      held = @holders[name] + added
+      @holders[name] = @fabric.filter(piece => held.has(piece))
     }
     :rejoin(name) => {
       held = @holders.swap_remove(name) else fail Refusal.no_holder(name)
@@ -207,6 +211,14 @@ fn Model.put(edit self, take piece: Piece) {
 fn Model.put_in_fabric(edit self, take piece: Piece) {
   @fabric.insert(@passed, piece)
   @passed += 1
+}
+
+fn Model.take_off(edit self, count: Size) -> List<Piece> {
+  if count > 0 { @pass_markers() }
+  var held = List<Piece>()
+  while stitches(held) < count { held.push(@hold_next()) }
+  @pass_held()
+  held
 }
 
 fn Model.hold_next(edit self) -> Piece {

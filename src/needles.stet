@@ -184,6 +184,18 @@ pub fn Needles.hold(edit self, name: Str, start: Size) {
   @holders[name] = Holder { items: @left.split_off(start), was_turned: @is_turned }
 }
 
+// Moves the same items onto a holder that's in use, where they lie in the fabric.
+pub fn Needles.hold_more(edit self, name: Str, start: Size) {
+  require @holders.has(name), start <= @left.size
+
+  var holder = @holders.swap_remove(name) else panic("there's no such holder")
+  if holder.was_turned != @is_turned { holder.items.reverse() }
+  items = @gaps.merge(name, holder.items, @left[start..])
+  @gaps.open(name, start, @left, @right)
+  @left.truncate(start)
+  @holders[name] = Holder { items, was_turned: @is_turned }
+}
+
 // Empties a holder onto the left needle's tip.
 pub fn Needles.rejoin(edit self, name: Str) {
   require @holders.has(name)

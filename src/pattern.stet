@@ -31,6 +31,7 @@ pub type Reach = times(u32) | before_end(u32) | before_marker(u32)
 pub type Action =
   | work(motif: List<Run>, reach: Reach)
   | hold(holder: Text, reach: Reach)
+  | hold_more(holder: Text, count: u32)
   | rejoin(holder: Text)
   | place_marker(marker: Text)
   | slip_marker
