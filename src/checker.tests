@@ -1,5 +1,5 @@
 import ./model { Model }
-import ./moves { Move, Opening }
+import ./moves { Few, Move, Name, Opening }
 import ./one_size { check }
 import ./pattern { Kind }
 import ./sketch
@@ -59,24 +59,28 @@ fn has_touching_markers(knitting: Needles) -> Bool {
   any at in 1..row.size { row[at - 1] is :marker(_) and row[at] is :marker(_) }
 }
 
-fn turns_a_held_marker(knitting: Needles, action: Action) -> Bool {
+// Whether the work was turned when each marker was last on the needles.
+type Sides = Map<Text, Bool>
+
+fn turns_a_held_marker(knitting: Needles, action: Action, sides: Sides) -> Bool {
   action is :rejoin(name)
     and knitting.holders.get(name) is some(holder)
-    and holder.was_turned != knitting.is_turned
-    and holder.items.any(item => item is :marker(_))
+    and holder.items.any(
+      item => item is :marker(marker) and sides[marker.value] != knitting.is_turned
+    )
 }
 
 // The three things that README.md says the counts can't see.
-fn is_hidden_from_counts(knitting: Needles, action: Action) -> Bool {
+fn is_hidden_from_counts(knitting: Needles, action: Action, sides: Sides) -> Bool {
   var trial = copy knitting
   try_to_follow(edit trial, action) is some(:marker_in_the_way(_))
     or has_touching_markers(trial)
-    or turns_a_held_marker(knitting, action)
+    or turns_a_held_marker(knitting, action, sides)
 }
 
 // This goes on after a refusal, which changes neither checker, so that it gets far into a pattern.
-test "the two agree on everything that the counts can see" (generated: List<Move>) {
-  var counter = Counter.start(), knitting = Needles.new()
+fn expect_agreement(generated: [Move]) {
+  var counter = Counter.start(), knitting = Needles.new(), sides = Map<Text, Bool>()
   start: List<Move> = [
     :stitches(:co, 4),
     :pm(:a),
@@ -89,12 +93,43 @@ test "the two agree on everything that the counts can see" (generated: List<Move
     var reader = Reader.open(move.text())
     while reader.next() is some(Instruction { action, .. }) {
       if action is :end_row and move is not :finish_row(_) { break }
-      if is_hidden_from_counts(knitting, action) { break }
+      if is_hidden_from_counts(knitting, action, sides) { break }
 
       expect (try_to_follow(edit knitting, action) is none) == (counter.follow(reader) is none)
       expect Tally.of(knitting) == counter.tally()
+      for name, spot in Tally.of(knitting).markers {
+        if spot is :in_row(_) { sides[name] = knitting.is_turned }
+      }
     }
   }
+}
+
+test "the two agree on everything that the counts can see" (generated: List<Move>) {
+  expect_agreement(generated)
+}
+
+data Shaping { turns: Bool, kind: Kind, times: Few, other: Move, holder: Name, count: Few }
+
+type Shapings = List<Shaping> where it.size <= 8
+
+// Either the `hold_more` or the `hold` goes ahead, and so does one rejoin that the counts can see.
+test "the two agree on the markers of holders that have grown" (steps: Shapings) {
+  var all: List<Move> = [
+    :stitches(:kfb, 4),
+    :hold(:a, 2),
+    :stitches(:kfb, 1),
+    :pm(:c),
+    :stitches(:kfb, 2),
+    :turn,
+  ]
+  for Shaping { turns, kind, times, other, holder, count } in steps {
+    all.extend([:stitches(kind, times), other, :hold_more(holder, count), :hold(holder, count)])
+    if turns { all.push(:turn) }
+    all.push(:hold_more(:a, 2))
+  }
+
+  for holder in Name.all { all.extend([:rejoin(holder), :turn, :rejoin(holder)]) }
+  expect_agreement(all)
 }
 
 // Where the check should stop, with the plain knitter in the place of the real one.
@@ -256,4 +291,29 @@ test "a true printed count changes nothing that follows, and both refuse any oth
       expect Outcome { ..outcome, stop: none } == before
     }
   }
+}
+
+// What holder h has after these rows, as it's drawn. Both checkers then have to agree on its
+// rejoin.
+fn holder_after(rows: Str) -> Text {
+  text = "co 10\nk1, p1, yo, k3tog, m1, k2tog, p2tog, sl1\n{rows}, turn, turn"
+  expect checked("{text}, rejoin h, turn").verdict() == :sound
+  outcome = checked(text)
+  drawing.draw(outcome.knitting, outcome.counts).lines()[2].trim_prefix("Holder h  ")
+}
+
+// The row is drawn as vno^m/%u from the side that these start on.
+test holder_after {
+  "hold 2 on h, sl6\nsl6\nhold 2 more on h"                                  => "|=m/%u=|"
+  "sl6, hold 2 on h\nsl6\nsl4, hold 2 more on h"                             => "|=vno^=|"
+  "hold 2 on h, sl6\nsl4, hold 2 more on h"                                  => "|=u%/m=|"
+  "sl6, hold 2 on h\nhold 2 more on h"                                       => "|=^onv=|"
+  "sl3, hold 2 on h, sl3\nsl2, hold 2 more on h"                             => "|=/m^o=|"
+  "hold 1 on h, sl7\nhold 1 more on h, sl6\nhold 1 more on h"                => "|=v%u=|"
+  "sl3, hold 2 on h, sl3\nbo 1, kfb, sl1, turn, sl1, turn, hold 2 more on h" => "|=/m^o=|"
+  "sl6, hold 2 on h\nyo, sl6\nsl5, hold 2 more on h"                         => "|=vnoo=|"
+  "sl6, hold 2 on h, m1\nhold 1 more on h"                                   => "|=nvm=|"
+  "hold 2 on g, hold 2 on h, sl4\nsl4\nrejoin g, hold 3 more on h"           => "|=^m/%u=|"
+  "sl6, pm a, sl1, pm b, sl1\nhold 2 on h, sl6\nsl5, hold 1 more on h, turn" => "|=on[b]v=|"
+  "sl5, pm a, sl2, pm b, sl1\nsl8\nsl6, hold 2 on h\nsl6\nsl4, hold 2 more on h" => "|=v[b]no[a]^=|"
 }

@@ -366,3 +366,134 @@ test "a stop inside brackets is quoted with its capitals" with scenarios {
     "Marker a      after 3      after 3",
   ]))
 }
+
+test "a graded neck is shaped on one holder" with scenarios {
+  input = """
+    Sizes: S (M)
+    co 20 (24)
+    Row 1: hold 4 (6) on neck, k to end
+    Row 2: p to end
+    Row 3: hold 2 (3) more on neck, k to end [14 (15) sts]
+    Row 4: p to end
+    Repeat last 2 rows 1 (2) more times [12 (9) sts]
+    Band: rejoin neck, k to end [20 (24) sts]
+    """
+  with_tool(() => expect_report(input, 0, [
+    "Size S",
+    "The two checks agree to the end.",
+    "124 stitches made: 20 on the needles, 0 on holders, 104 worked into others, 0 finished off.",
+    "",
+    "Size M",
+    "The two checks agree to the end.",
+    "156 stitches made: 24 on the needles, 0 on holders, 132 worked into others, 0 finished off.",
+  ]))
+}
+
+test "a holder that has grown is shown as one" with scenarios {
+  input = """
+    co 10
+    k to end
+    hold 1 on neck, (Hold 2 More on neck) x 2, hold 0 more on neck, p to end [9 sts]
+    """
+  with_tool(() => expect_report(input, 1, [
+    `Line 3, at "[9 sts]": the printed count is wrong.`,
+    "By stitches: it says 9, but the needles have 5 stitches.",
+    "By counts: says 9, has 5.",
+    "",
+    "By stitches  O=nnnnn=>  <==O",
+    "By counts      O=(5)=>  <==O",
+    "Holder neck  |=vvvvv=|",
+    "Key: v k, n p, [name] marker, (9) nine stitches. The row starts at the right.",
+    "",
+    "              By stitches  By counts",
+    "Left needle   5            5",
+    "Right needle  0            0",
+    "Holder neck   5            5",
+  ]))
+}
+
+test "more stitches take their marker to the holder" with scenarios {
+  input = """
+    co 8
+    k3, pm a, k5
+    p8
+    hold 2 on neck, hold 3 more on neck, k3
+    p3
+    rejoin neck, k3, rm, k5
+    """
+  with_tool(() => expect_report(input, 0, [
+    "The two checks agree to the end.",
+    "38 stitches made: 8 on the needles, 0 on holders, 30 worked into others, 0 finished off.",
+  ]))
+}
+
+test "there's no more for a holder that has been rejoined" with scenarios {
+  input = """
+    co 6
+    hold 2 on neck, k4
+    p4, rejoin neck, p2
+    hold 2 more on neck, k to end
+    """
+  with_tool(() => expect_report(input, 1, [
+    `Line 4, at "hold 2 more on neck": this can't be knitted.`,
+    "By stitches: there's no holder named neck.",
+    "By counts: no holder neck.",
+    "",
+    "By stitches  O=nnnnnn=>  <==O",
+    "By counts       O=(6)=>  <==O",
+    "Key: n p, [name] marker, (9) nine stitches. The row starts at the right.",
+    "",
+    "              By stitches  By counts",
+    "Left needle   6            6",
+    "Right needle  0            0",
+  ]))
+}
+
+test "a shortage is given before a missing holder" with scenarios {
+  input = """
+    co 4
+    k2, hold 3 more on neck
+    """
+  with_tool(() => expect_report(input, 1, [
+    `Line 2, at "hold 3 more on neck": this can't be knitted.`,
+    "By stitches: it needs 3, but the left needle has 2 stitches.",
+    "By counts: needs 3, has 2.",
+    "",
+    "By stitches  O=uu=>  <=vv=O",
+    "By counts   O=(2)=>  <=(2)=O",
+    "Key: u co, v k, [name] marker, (9) nine stitches. The row starts at the right.",
+    "",
+    "              By stitches  By counts",
+    "Left needle   2            2",
+    "Right needle  2            2",
+  ]))
+}
+
+test "without more, a holder that's in use is refused" with scenarios {
+  input = """
+    co 6
+    hold 2 on neck, k4
+    p4
+    hold 2 on neck, k2
+    """
+  with_tool(() => expect_report(input, 1, [
+    `Line 4, at "hold 2 on neck": this can't be knitted.`,
+    "By stitches: holder neck is already in use.",
+    "By counts: holder neck is in use.",
+    "",
+    "By stitches  O=nnnn=>  <==O",
+    "By counts     O=(4)=>  <==O",
+    "Holder neck  |=uu=|",
+    "Key: u co, n p, [name] marker, (9) nine stitches. The row starts at the right.",
+    "",
+    "              By stitches  By counts",
+    "Left needle   4            4",
+    "Right needle  0            0",
+    "Holder neck   2            2",
+  ]))
+}
+
+test "more needs a number" with scenarios {
+  input = "co 6\nhold 2 on neck, k4\np4\nhold to end more on neck\n"
+  with_tool(() => expect_complaint(input, `line 4: can't read "hold to end more on neck"`))
+}

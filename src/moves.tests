@@ -29,6 +29,7 @@ pub type Move =
   | hold(Name, Few)
   | hold_to_marker(Name, Few)
   | hold_to_last(Name, Few)
+  | hold_more(Name, Few)
   | rejoin(Name)
   | pm(Name)
   | sm
@@ -46,6 +47,7 @@ pub fn Move.text(self) -> Text {
     :hold(holder, count) => "hold {count} on {holder.name}"
     :hold_to_marker(holder, spare) => "hold to {spare} before m on {holder.name}"
     :hold_to_last(holder, spare) => "hold to last {spare} on {holder.name}"
+    :hold_more(holder, count) => "hold {count} more on {holder.name}"
     :rejoin(holder) => "rejoin {holder.name}"
     :pm(marker) => "pm {marker.name}"
     :sm => "sm"
@@ -66,6 +68,7 @@ pub fn Move.action(self) -> Action {
     :hold(holder, count) => :hold(holder.name, :times(u32(count)))
     :hold_to_marker(holder, spare) => :hold(holder.name, :before_marker(u32(spare)))
     :hold_to_last(holder, spare) => :hold(holder.name, :before_end(u32(spare)))
+    :hold_more(holder, count) => :hold_more(holder.name, u32(count))
     :rejoin(holder) => :rejoin(holder.name)
     :pm(marker) => :place_marker(marker.name)
     :sm => :slip_marker

@@ -51,7 +51,7 @@ class Counter:
     def tally(self):
         counts = self.counts
         in_row = {name: Spot.in_row(place) for name, place in counts.markers.items()}
-        held = {name: Spot.on_holder(holder) for name, (holder, _) in counts.held_markers.items()}
+        held = {name: Spot.on_holder(holder) for name, (holder, _, _) in counts.held_markers.items()}
         return Tally(counts.left, counts.right, counts.holders, in_row | held)
 
 
@@ -63,6 +63,8 @@ def action_of(instruction):
             return Action.work([Run(Kind(kind), times) for kind, times in instruction.motif], reach)
         case "hold":
             return Action.hold(instruction.name, reach)
+        case "hold more":
+            return Action.hold_more(instruction.name, number)
         case "rejoin":
             return Action.rejoin(instruction.name)
         case "pm":

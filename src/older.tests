@@ -52,6 +52,11 @@ test "markers and holders are named, in either case" {
   ]
 }
 
+test "a holder may be named more" {
+  expect actions("hold 2 on more, Hold 3 More On More")[..2]
+    == [:hold("more", :times(2)), :hold_more("more", 3)]
+}
+
 test "a row ends by itself unless it ends with a turn" {
   expect actions("turn, sm") == [:turn, :slip_marker, :end_row]
   expect actions("(sm, turn) x 1") == [:slip_marker, :turn]
@@ -92,6 +97,9 @@ test "a slip of notation is refused, with its line" {
   (row, reason) = each(
     ("knit 5", `can't read "knit 5"`),
     ("m12", `can't read "m12"`),
+    ("hold to m more on a", `can't read "hold to m more on a"`),
+    ("hold to last 2 more on a", `can't read "hold to last 2 more on a"`),
+    ("hold more on a", `can't read "hold more on a"`),
     ("k-1", `can't read "k-1"`),
     ("Row 1: k2: p2", `can't read "k2: p2"`),
     ("k2, p2: k2", `"k2, p2" can't be a label, since "k2" begins an instruction`),
@@ -343,6 +351,8 @@ const counted_lines: List<Text> = [
   "k to last N",
   "k to N before m",
   "hold N on a1",
+  "hold N more on a",
+  "(hold N more on a, k1) x 2",
   "hold to last N on a",
   "hold to N before m on a",
   "(kN, pN) x N",

@@ -2,6 +2,9 @@
 
 It knows no single stitch, so a marker is just a number: how many stitches come before it in the row.
 """
+from functools import partial
+
+from .gaps import Gaps
 
 # How many stitches each one takes from the left needle, and how many it gives to the right.
 STITCHES = {
@@ -24,7 +27,9 @@ class Counter:
         self.right = 0
         self.holders = {}  # name: stitches
         self.markers = {}  # name: stitches before it in the row
-        self.held_markers = {}  # name: (holder, stitches before it there)
+        self.held_markers = {}  # name: (holder, stitches before it there, the side that it's counted from)
+        self.gaps = Gaps()
+        self.is_turned = False
         # A number can't say which needle has a marker that's between their tips.
         self.is_past_marker = False
 
@@ -34,6 +39,8 @@ class Counter:
                 self._work(instruction.motif, instruction.reach)
             case "hold":
                 self._hold(instruction.name, instruction.reach)
+            case "hold more":
+                self._hold_more(instruction.name, instruction.reach)
             case "rejoin":
                 self._rejoin(instruction.name)
             case "pm":
@@ -69,6 +76,7 @@ class Counter:
             else:
                 self.markers[name] += given - taken
                 unreached.add(name)
+        self.gaps.work(taken, partial(_given_before, motif), self.left, self.right)
         self.left -= taken
         self.right += given
         self.is_past_marker = any(self.markers[name] == self.right for name in self.markers.keys() - unreached)
@@ -79,28 +87,52 @@ class Counter:
             raise CountError(f"holder {holder} is in use")
         if reach[0] != "times":
             self._refuse_bare_needles()
+        self.holders[holder] = 0
+        self._move_to_holder(holder, count, [])
+
+    def _hold_more(self, holder, reach):
+        count = self._repeats(reach, 1)
+        self._require_holder(holder)
+        gaps = self.gaps.of(holder, self.left)
+        # A held marker stays with the stitch that's before it, from its own side.
+        for name, (held_on, distance, side) in self.held_markers.items():
+            if held_on == holder:
+                if side == self.is_turned:
+                    distance += _added_before(distance - 1, count, gaps)
+                else:
+                    distance += count - _added_before(self.holders[holder] - distance, count, gaps)
+                self.held_markers[name] = holder, distance, side
+        self._move_to_holder(holder, count, gaps)
+
+    def _move_to_holder(self, holder, count, gaps):
         if count:
             self.is_past_marker = self.right in self.markers.values()
         for name, distance in self._markers_ahead().items():
             if distance < count:
-                self.held_markers[name] = holder, distance
+                held_before = sum(stitches for away, stitches in gaps if away < distance)
+                self.held_markers[name] = holder, held_before + distance, self.is_turned
                 del self.markers[name]
             else:
                 self.markers[name] -= count
-        self.holders[holder] = count
+        self.gaps.hold(holder, count, self.left, self.right)
+        self.holders[holder] += count
         self.left -= count
 
     def _rejoin(self, holder):
-        if holder not in self.holders:
-            raise CountError(f"no holder {holder}")
+        self._require_holder(holder)
         count = self.holders.pop(holder)
         for name in self._markers_ahead():
             self.markers[name] += count
-        for name, (held_on, distance) in list(self.held_markers.items()):
+        for name, (held_on, distance, _) in list(self.held_markers.items()):
             if held_on == holder:
                 self.markers[name] = self.right + distance
                 del self.held_markers[name]
+        self.gaps.rejoin(holder, count, self.left, self.right)
         self.left += count
+
+    def _require_holder(self, holder):
+        if holder not in self.holders:
+            raise CountError(f"no holder {holder}")
 
     def _place_marker(self, name):
         if name in self.markers or name in self.held_markers:
@@ -112,6 +144,8 @@ class Counter:
         self.markers = {name: self.left + self.right - place for name, place in self.markers.items()}
         self.left, self.right = self.right, self.left
         self.is_past_marker = not self.is_past_marker
+        self.is_turned = not self.is_turned
+        self.gaps.turn(self.left, self.right)
 
     def _repeats(self, reach, takes):
         limit, number = reach
@@ -148,6 +182,15 @@ class Counter:
         if distance:
             raise CountError(f"the next marker is {distance} away")
         return name
+
+
+def _added_before(index, count, gaps):
+    """Returns how many of the next `count` stitches come before a holder's stitch, given the holder's gaps."""
+    for distance, stitches in gaps:
+        if index < stitches:
+            return min(distance, count)
+        index -= stitches
+    raise ValueError("the holder has no such stitch")
 
 
 def _totals(motif):

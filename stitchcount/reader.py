@@ -31,7 +31,7 @@ class NotationError(Exception):
 
 class Instruction(NamedTuple):
     text: str
-    verb: str  # work, hold, rejoin, pm, sm, rm, turn, end or count
+    verb: str  # work, hold, hold more, rejoin, pm, sm, rm, turn, end or count
     name: str = ""  # a holder's or a marker's
     motif: tuple = ()  # pairs such as ("k", 5)
     reach: tuple = ("times", 1)  # or ("end", n) or ("marker", n), to stop n stitches before that
@@ -280,6 +280,8 @@ def _instruction(text, size):
         return Instruction(text, found[1], found[2])
     if found := _match(f"hold {COUNT} on {NAME}", text):
         return Instruction(text, "hold", found[2], reach=("times", size.number(found[1])))
+    if found := _match(f"hold {COUNT} more on {NAME}", text):
+        return Instruction(text, "hold more", found[2], reach=("times", size.number(found[1])))
     if (found := _match(f"hold (to .*) on {NAME}", text)) and (reach := _reach(found[1], size)):
         return Instruction(text, "hold", found[2], reach=reach)
     if run := _run(text, size):

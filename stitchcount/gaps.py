@@ -1,0 +1,65 @@
+"""Counts where held stitches lie in the row, which says where more of them go on a holder."""
+from typing import NamedTuple
+
+
+class Gap(NamedTuple):
+    holder: str
+    stitches: int  # how many of the holder's belong here
+    depth: int  # stitches between it and its needle's knob
+
+
+class Gaps:
+    """Each needle's gaps, from its knob to its tip. `left` and `right` are always the needles' counts."""
+
+    def __init__(self):
+        self.ahead = []
+        self.behind = []
+
+    def of(self, holder, left):
+        """Returns (distance, stitches) for each of a holder's gaps, in order. One that's behind is 0 away."""
+        behind = [(0, gap.stitches) for gap in self.behind if gap.holder == holder]
+        return behind + [(left - gap.depth, gap.stitches) for gap in reversed(self.ahead) if gap.holder == holder]
+
+    def work(self, taken, given_before, left, right):
+        while self.ahead and left - self.ahead[-1].depth < taken:
+            holder, stitches, depth = self.ahead.pop()
+            self._put_behind(holder, stitches, right + given_before(left - depth))
+
+    def hold(self, holder, count, left, right):
+        end = left - count
+        self._pass(left, right)
+        while left > end:
+            cut = max(end, self.ahead[-1].depth) if self.ahead else end
+            self._put_behind(holder, left - cut, right)
+            left = cut
+            self._pass(left, right)
+
+    def rejoin(self, holder, count, left, right):
+        """Other holders' gaps that are between the tips keep their places among the rejoined stitches."""
+        while self.behind and self.behind[-1].depth == right:
+            self.ahead.append(self.behind.pop()._replace(depth=left))
+        kept, depth = [], left
+        for gap in self.ahead:
+            if gap.holder == holder:
+                depth += gap.stitches
+            else:
+                kept.append(gap._replace(depth=depth) if gap.depth == left else gap)
+        self.ahead = kept
+        self.behind = [gap for gap in self.behind if gap.holder != holder]
+        self._pass(left + count, right)
+
+    def turn(self, left, right):
+        """The needles have already changed hands. A row starts past any held stitches at its edge."""
+        self.ahead, self.behind = self.behind, self.ahead
+        if right == 0:
+            self._pass(left, right)
+
+    def _pass(self, left, right):
+        while self.ahead and self.ahead[-1].depth == left:
+            holder, stitches, _ = self.ahead.pop()
+            self._put_behind(holder, stitches, right)
+
+    def _put_behind(self, holder, stitches, depth):
+        if self.behind and (self.behind[-1].holder, self.behind[-1].depth) == (holder, depth):
+            stitches += self.behind.pop().stitches
+        self.behind.append(Gap(holder, stitches, depth))
