@@ -35,6 +35,11 @@ fn cross(edit from: List<Gap>, from_needle: [Item], edit to: List<Gap>, to_needl
   }
 }
 
+// True if the left needle's next gap is just in front of one of these items.
+pub fn Gaps.is_next_among(self, items: [Item]) -> Bool {
+  @left.last() is some(gap) and items.any(item => is_anchor(item, gap.anchor))
+}
+
 // Goes past the gaps in front of the left needle's next stitch. This has to come before that stitch
 // leaves the needle, since it's their anchor.
 pub fn Gaps.pass(edit self, left: [Item], right: [Item]) {
@@ -59,9 +64,12 @@ pub fn Gaps.open(edit self, holder: Str, start: Size, left: [Item], right: [Item
   @pass(left, right)
   var end = left.size
   while end > start {
-    next_anchor = @left.last()?.anchor
-    var cut = end - 1
-    while cut > start and not is_anchor(left[cut - 1], next_anchor) { cut -= 1 }
+    var cut = start
+    if @left.last() is some(next)
+        and left[start..end].find_last_where(item => is_anchor(item, next.anchor)) is some(at) {
+      cut += at + 1
+    }
+
     @right.push(Gap { holder, size: end - cut, anchor: anchor_at_tip(right) })
     end = cut
     @pass(left[..end], right)

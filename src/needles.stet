@@ -293,7 +293,9 @@ pub fn Needles.work(edit self, kind: Kind) {
     if item is :marker(marker) { fail MarkerInTheWay { marker: marker.value } }
   }
 
-  for taken in 0..kind.takes { @gaps.pass(@left[..@left.size - taken], @right) }
+  if @gaps.is_next_among(@left.last_items(kind.takes)) {
+    for taken in 0..kind.takes { @gaps.pass(@left[..@left.size - taken], @right) }
+  }
 
   spec ready = @left
   prove if kind.takes > 0 { ready[ready.size - 1] is :stitch(_) }

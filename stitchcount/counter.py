@@ -72,11 +72,11 @@ class Counter:
         unreached = set()
         for name, distance in self._markers_ahead().items():
             if distance < taken:
-                self.markers[name] = self.right + _given_before(motif, distance)
+                self.markers[name] = self.right + _given_before(motif, takes, gives, distance)
             else:
                 self.markers[name] += given - taken
                 unreached.add(name)
-        self.gaps.work(taken, partial(_given_before, motif), self.left, self.right)
+        self.gaps.work(taken, partial(_given_before, motif, takes, gives), self.left, self.right)
         self.left -= taken
         self.right += given
         self.is_past_marker = any(self.markers[name] == self.right for name in self.markers.keys() - unreached)
@@ -203,9 +203,8 @@ def _first_kind(motif):
     return next((kind for kind, times in motif if times), None)
 
 
-def _given_before(motif, distance):
+def _given_before(motif, motif_takes, motif_gives, distance):
     """Returns how many stitches a repeated motif gives before it passes a marker this far away."""
-    motif_takes, motif_gives = _totals(motif)
     repeats, distance = divmod(distance, motif_takes)
     given = repeats * motif_gives
     for kind, times in motif:

@@ -1,11 +1,11 @@
 """Counts where held stitches lie in the row, which says where more of them go on a holder."""
-from typing import NamedTuple
 
 
-class Gap(NamedTuple):
-    holder: str
-    stitches: int  # how many of the holder's belong here
-    depth: int  # stitches between it and its needle's knob
+class Gap:
+    def __init__(self, holder, stitches, depth):
+        self.holder = holder
+        self.stitches = stitches  # how many of the holder's belong here
+        self.depth = depth  # stitches between it and its needle's knob
 
 
 class Gaps:
@@ -22,29 +22,32 @@ class Gaps:
 
     def work(self, taken, given_before, left, right):
         while self.ahead and left - self.ahead[-1].depth < taken:
-            holder, stitches, depth = self.ahead.pop()
-            self._put_behind(holder, stitches, right + given_before(left - depth))
+            gap = self.ahead.pop()
+            gap.depth = right + given_before(left - gap.depth)
+            self._put_behind(gap)
 
     def hold(self, holder, count, left, right):
         end = left - count
         self._pass(left, right)
         while left > end:
             cut = max(end, self.ahead[-1].depth) if self.ahead else end
-            self._put_behind(holder, left - cut, right)
+            self._put_behind(Gap(holder, left - cut, right))
             left = cut
             self._pass(left, right)
 
     def rejoin(self, holder, count, left, right):
         """Other holders' gaps that are between the tips keep their places among the rejoined stitches."""
         while self.behind and self.behind[-1].depth == right:
-            self.ahead.append(self.behind.pop()._replace(depth=left))
-        kept, depth = [], left
+            gap = self.behind.pop()
+            gap.depth = left
+            self.ahead.append(gap)
+        depth = left
         for gap in self.ahead:
             if gap.holder == holder:
                 depth += gap.stitches
-            else:
-                kept.append(gap._replace(depth=depth) if gap.depth == left else gap)
-        self.ahead = kept
+            elif gap.depth == left:
+                gap.depth = depth
+        self.ahead = [gap for gap in self.ahead if gap.holder != holder]
         self.behind = [gap for gap in self.behind if gap.holder != holder]
         self._pass(left + count, right)
 
@@ -56,10 +59,12 @@ class Gaps:
 
     def _pass(self, left, right):
         while self.ahead and self.ahead[-1].depth == left:
-            holder, stitches, _ = self.ahead.pop()
-            self._put_behind(holder, stitches, right)
+            gap = self.ahead.pop()
+            gap.depth = right
+            self._put_behind(gap)
 
-    def _put_behind(self, holder, stitches, depth):
-        if self.behind and (self.behind[-1].holder, self.behind[-1].depth) == (holder, depth):
-            stitches += self.behind.pop().stitches
-        self.behind.append(Gap(holder, stitches, depth))
+    def _put_behind(self, gap):
+        if self.behind and self.behind[-1].depth == gap.depth and self.behind[-1].holder == gap.holder:
+            self.behind[-1].stitches += gap.stitches
+        else:
+            self.behind.append(gap)
