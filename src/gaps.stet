@@ -1,6 +1,6 @@
 // Where held stitches lie in the fabric. The row closes up on the needles when they leave it, so
 // the needles can't say.
-import ./needles { Item }
+import ./needles { Item, copies, marker_copies, stitch_count }
 
 // A place in the row for `size` of a holder's items. Its anchor is the number of the nearest stitch
 // toward its needle's knob, if there is one. The markers on the needles play no part.
@@ -91,7 +91,10 @@ pub fn Gaps.close(edit self, holder: Str, start: Size, left: [Item], right: [Ite
   cross(edit @right, right, edit @left, left[..start])
   between_tips = anchor_at_tip(left[..start])
   var end = start
-  for edit gap in @left {
+  spec before = @left
+  for at, edit gap in @left {
+    invariant end == start + room_in(before[..at], holder)
+
     if gap.holder == holder {
       end += gap.size
     } else if gap.anchor == between_tips {
@@ -104,14 +107,49 @@ pub fn Gaps.close(edit self, holder: Str, start: Size, left: [Item], right: [Ite
   @pass(left, right)
 }
 
+// True if `whole` has just the items of the two parts, and keeps the order of each.
+pub spec fn is_merge_of(whole: [Item], one: [Item], other: [Item]) -> Bool {
+  first = whole.first() else return one.size == 0 and other.size == 0
+  (one.first() == first and is_merge_of(whole[1..], one[1..], other))
+    or (other.first() == first and is_merge_of(whole[1..], one, other[1..]))
+}
+
+spec fn adds_up(whole: [Item], one: [Item], other: [Item]) -> Bool {
+  whole.size == one.size + other.size
+    and stitch_count(whole) == stitch_count(one) + stitch_count(other)
+    and every number: Int {
+      copies(whole, number) == copies(one, number) + copies(other, number)
+    }
+    and every name: Text {
+      marker_copies(whole, name) == marker_copies(one, name) + marker_copies(other, name)
+    }
+}
+
+proof fn merge_adds_up(whole: [Item], one: [Item], other: [Item]) {
+  require is_merge_of(whole, one, other)
+  claim adds_up(whole, one, other)
+
+  first = whole.first() else return
+  if one.first() == first and is_merge_of(whole[1..], one[1..], other) {
+    merge_adds_up(whole[1..], one[1..], other)
+  } else {
+    merge_adds_up(whole[1..], one, other[1..])
+  }
+}
+
 // Returns a holder's items together with those `added` from the left needle's tip, in the order of
 // the fabric. All three lie as they would on that needle.
 pub fn Gaps.merge(self, holder: Str, held: [Item], added: [Item]) -> List<Item> {
   proved require @room_for(holder) == held.size
+  claim never panics
+  claim is_merge_of(result, held, added)
+  claim adds_up(result, held, added) by { merge_adds_up(result, held, added) }
 
   // How many held items come later in the row, for each stitch at which that changes.
   var held_after = Map<Size?, Size>(), total = 0
-  for gap in @left {
+  for at, gap in @left {
+    invariant total == room_in(@left[..at], holder)
+
     if gap.holder == holder {
       _ = held_after.get_or_insert(gap.anchor, total)
       total += gap.size
@@ -121,9 +159,13 @@ pub fn Gaps.merge(self, holder: Str, held: [Item], added: [Item]) -> List<Item> 
   _ = held_after.get_or_insert(anchor_at_tip(added), total)
 
   var merged = List<Item>(), unplaced = held.size
-  for item in reverse added {
+  for at, item in reverse added {
+    invariant is_merge_of(merged.reversed(), held[unplaced..], added[at..])
+
     if item is :stitch(stitch) and held_after.get(stitch.number) is some(later) {
       while unplaced > later {
+        invariant is_merge_of(merged.reversed(), held[unplaced..], added[at + 1..])
+
         unplaced -= 1
         merged.push(held[unplaced])
       }
@@ -132,7 +174,12 @@ pub fn Gaps.merge(self, holder: Str, held: [Item], added: [Item]) -> List<Item> 
     merged.push(item)
   }
 
-  for item in reverse held[..unplaced] { merged.push(item) }
+  for at in reverse 0..unplaced {
+    invariant is_merge_of(merged.reversed(), held[at..], added)
+
+    merged.push(held[at])
+  }
+
   merged.reverse()
   merged
 }

@@ -66,7 +66,7 @@ pub fn follow(edit knitting: Needles, action: Action) {
   claim if fails and not fails Refusal.marker_in_the_way(_) { identical(knitting, old knitting) }
 
   // One that goes ahead takes just the stitches that it asked for.
-  claim if succeeds and action is :work(_, :times(_)) | :hold(_, :times(_)) {
+  claim if succeeds and action is :work(_, :times(_)) | :hold(_, :times(_)) | :hold_more(_, _) {
     stitch_count(knitting.left) == stitch_count(old knitting.left) - needed_by(action)
   }
 
@@ -99,6 +99,15 @@ pub fn follow(edit knitting: Needles, action: Action) {
   // A holder gets what lay between the tips and the rest of the row, in order.
   claim if succeeds and action is :hold(holder, _) { knitting.has_held(holder, old knitting) }
 
+  // With "more", it gets the same beside all that it had, and so gains what the needle loses.
+  claim if succeeds and action is :hold_more(holder, _) {
+    knitting.has_held_more(holder, old knitting)
+  }
+
+  claim if succeeds and action is :hold_more(holder, count) {
+    knitting.stitches_on(holder) == (old knitting).stitches_on(holder) + count
+  }
+
   // A rejoin puts all of it back at the left needle's tip, the way that it now faces.
   claim if succeeds and action is :rejoin(holder) {
     (old knitting).held(holder) is some(items)
@@ -110,7 +119,7 @@ pub fn follow(edit knitting: Needles, action: Action) {
   // Nothing else changes a holder.
   claim every name: Text {
     action is :turn | :end_row
-      or (action is :hold(holder, _) | :rejoin(holder) and holder == name)
+      or (action is :hold(holder, _) | :hold_more(holder, _) | :rejoin(holder) and holder == name)
       or knitting.held(name) == (old knitting).held(name)
   }
 
@@ -291,7 +300,7 @@ spec fn markers_added(knitting: Needles, action: Action, name: Str) -> Int {
 spec fn needed_by(action: Action) -> Int {
   match action {
     :work(motif, :times(times)) => times * taken_by(motif)
-    :hold(_, :times(count)) => count
+    :hold(_, :times(count)) | :hold_more(_, count) => count
     :work(_, :before_end(spare)) | :hold(_, :before_end(spare)) => spare
     else => 0
   }
@@ -465,6 +474,13 @@ fn hold_stitches(edit knitting: Needles, holder: Str, count: Size) {
 
 fn hold_more_stitches(edit knitting: Needles, holder: Str, count: Size) {
   proved require stitch_count(knitting.left) >= count and knitting.holders.has(holder)
+  claim has_lost(knitting.left, old knitting.left, count)
+  claim knitting.has_held_more(holder, old knitting)
+  claim knitting.stitches_on(holder) == (old knitting).stitches_on(holder) + count
+  claim every name: Text {
+    knitting.places_of_marker(name) == (old knitting).places_of_marker(name)
+      and (name == holder or knitting.held(name) == (old knitting).held(name))
+  }
 
   if count > 0 { knitting.slip_markers() }
   knitting.hold_more(holder, start_of_last(knitting.left, count))

@@ -1,6 +1,6 @@
 // The knitting itself: every stitch that has been made, and the moves that hands can make with
 // them.
-import ./gaps { Gaps }
+import ./gaps { Gaps, is_merge_of }
 import ./pattern { Kind }
 
 // The most stitches that a pattern may make. This limit is the magazine's.
@@ -51,7 +51,7 @@ spec fn Needles.places_of(self, number: Int) -> Int {
     + @finished.count(finished => finished == number)
 }
 
-spec fn copies(items: [Item], number: Int) -> Int {
+pub spec fn copies(items: [Item], number: Int) -> Int {
   items.count(item => item is :stitch(stitch) and stitch.number == number)
 }
 
@@ -153,6 +153,26 @@ pub spec fn Needles.has_held(self, name: Str, before: Needles) -> Bool {
     and holder.items.last() is not some(:marker(_))
 }
 
+// The same for a holder that was in use, which has that piece merged with all that it had.
+pub spec fn Needles.has_held_more(self, name: Str, before: Needles) -> Bool {
+  had = before.held(name) else return false
+  has = @held(name) else return false
+  end = before.left.size + before.right.size - @right.size
+  if not (@left.size <= end <= before.left.size) { return false }
+  piece = before.left[@left.size..end]
+  is_merge_of(has, had, piece)
+    and before.row() == @right + piece.reversed() + @left.reversed()
+    and before.right.is_prefix_of(@right)
+    and stitch_count(@right) == stitch_count(before.right)
+    and piece.first() is not some(:marker(_))
+    and piece.last() is not some(:marker(_))
+}
+
+pub spec fn Needles.stitches_on(self, name: Str) -> Int {
+  holder = @holders.get(name) else return 0
+  stitch_count(holder.items)
+}
+
 pub fn Needles.turn(edit self) {
   claim @row() == (old self).row().reversed()
   claim every name: Text {
@@ -187,6 +207,13 @@ pub fn Needles.hold(edit self, name: Str, start: Size) {
 // Moves the same items onto a holder that's in use, where they lie in the fabric.
 pub fn Needles.hold_more(edit self, name: Str, start: Size) {
   require @holders.has(name), start <= @left.size
+  claim (old self).held(name) is some(had)
+    and @held(name) is some(has)
+    and is_merge_of(has, had, (old @left)[start..])
+  claim @left == (old @left)[..start]
+  claim every marker: Text {
+    @places_of_marker(marker) == (old self).places_of_marker(marker)
+  }
 
   var holder = @holders.swap_remove(name) else panic("there's no such holder")
   if holder.was_turned != @is_turned { holder.items.reverse() }
