@@ -16,6 +16,8 @@ for rows in \
   'sl to end, k1' \
   'sl to end\nhold to end on a, k1' \
   'sl to end\nhold to end on a\nrejoin a, sl to end, k1' \
+  "sl to end\nhold 1 on a, hold $((stitches - 1)) more on a, k1" \
+  'sl1, hold to end on a\nhold 1 more on a, turn, k1' \
   'sl to last 1, turn\nhold to end on a, turn, k2'
 do
   code=0
