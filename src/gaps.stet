@@ -102,9 +102,17 @@ pub fn Gaps.close(edit self, holder: Str, start: Size, left: [Item], right: [Ite
     }
   }
 
-  @left.retain(gap => gap.holder != holder)
-  @right.retain(gap => gap.holder != holder)
+  forget(edit @left, holder)
+  forget(edit @right, holder)
   @pass(left, right)
+}
+
+fn forget(edit gaps: List<Gap>, holder: Str) {
+  claim every name: Text {
+    room_in(gaps, name) == if name == holder { 0 } else { room_in(old gaps, name) }
+  }
+
+  gaps.retain(gap => gap.holder != holder)
 }
 
 // True if `whole` has just the items of the two parts, and keeps the order of each.
