@@ -497,3 +497,41 @@ test "more needs a number" with scenarios {
   input = "co 6\nhold 2 on neck, k4\np4\nhold to end more on neck\n"
   with_tool(() => expect_complaint(input, `line 4: can't read "hold to end more on neck"`))
 }
+
+test "a finished piece frees its markers' names, and a held marker stays" with scenarios {
+  input = """
+    Back: co 6, pm mid, co 6
+    Row 1: bo to end
+    Front: co 6, pm mid, co 6
+    Row 1: k2, pm side, k to m, m1, sm, k to end [13 sts]
+    Row 2: bo 4, hold 5 on neck, bo to end
+    turn
+    Band: rejoin neck, k to m, rm, pm side, k3 [5 sts]
+    """
+  with_tool(() => expect_report(input, 0, [
+    "The two checks agree to the end.",
+    "42 stitches made: 5 on the needles, 0 on holders, 17 worked into others, 20 finished off.",
+  ]))
+}
+
+test "a finished piece's marker doesn't stand in for a forgotten one" with scenarios {
+  input = """
+    Back: co 6, pm mid, co 6
+    bo to end
+    Front: co 12
+    k to m, m1, sm, k to end [13 sts]
+    """
+  with_tool(() => expect_report(input, 1, [
+    `Line 4, at "k to m": this can't be knitted.`,
+    "By stitches: there's no marker on the left needle.",
+    "By counts: no marker ahead.",
+    "",
+    "By stitches  O=uuuuuuuuuuuu=>  <==O",
+    "By counts            O=(12)=>  <==O",
+    "Key: u co, [name] marker, (9) nine stitches. The row starts at the right.",
+    "",
+    "              By stitches  By counts",
+    "Left needle   12           12",
+    "Right needle  0            0",
+  ]))
+}
