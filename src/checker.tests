@@ -237,6 +237,21 @@ test "on bare needles, nothing goes along the row, and only a cast-on makes the 
   }
 }
 
+test "a row's end takes the markers off bare needles, and no others" (
+  opening: Opening,
+  move: Move,
+) {
+  for last in ["k0", "k to end", "bo to last 1, k1", "bo to end", "hold to end on z"] {
+    row = "{opening.text}, turn\n{move.text()}, {last}"
+    (turned, ended) = (checked("{row}, turn"), checked(row))
+    if turned.stop is not none or turned.counts.right > 0 { continue }
+
+    var due = copy turned.counts
+    if due.left == 0 { due.markers.retain((_, spot) => spot is :on_holder(_)) }
+    expect ended.stop is none and ended.counts == due
+  }
+}
+
 fn line_past_limit(text: Str) -> Size? {
   _ = check(text) catch TooLarge { line, .. } { return line }
   none

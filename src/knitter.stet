@@ -1,6 +1,6 @@
 // Follows one instruction stitch by stitch, or says why a knitter couldn't.
 import ./needles {
-  Item, Needles, has_lost, has_marker_inside, markers_in, max_stitches, stitch_count,
+  Item, Needles, has_lost, has_marker_inside, marker_copies, markers_in, max_stitches, stitch_count,
 }
 import ./pattern { Action, Kind, Reach, Run }
 
@@ -86,9 +86,16 @@ pub fn follow(edit knitting: Needles, action: Action) {
       and markers_in(knitting.left) == markers_in(old knitting.left)
   }
 
-  // A turn reverses the row and every holder, and the needles change hands.
+  // A piece leaves nothing on the needles for the next one to meet.
+  claim if ends_piece(old knitting, action) { knitting.row().is_empty() }
+
+  // Otherwise a turn reverses the row. It reverses every holder, and the needles change hands.
+  claim if succeeds and action is :turn | :end_row and not ends_piece(old knitting, action) {
+    knitting.row() == (old knitting).row().reversed()
+  }
+
   claim if succeeds and action is :turn | :end_row {
-    knitting.row() == (old knitting).row().reversed() and every name: Text {
+    every name: Text {
       knitting.held(name) == (old knitting).held(name).map(items => items.reversed())
     }
   }
@@ -123,7 +130,7 @@ pub fn follow(edit knitting: Needles, action: Action) {
       or knitting.held(name) == (old knitting).held(name)
   }
 
-  // A marker is in the knitting from when it's placed until it's removed.
+  // A marker is in the knitting from when it's placed until `rm` or its piece's end removes it.
   claim every name: Text {
     knitting.places_of_marker(name)
       == (old knitting).places_of_marker(name)
@@ -292,8 +299,14 @@ spec fn markers_added(knitting: Needles, action: Action, name: Str) -> Int {
   match action {
     :place_marker(placed) => Int(placed == name)
     :remove_marker => -Int(knitting.next_marker() == name)
+    :end_row if ends_piece(knitting, action) => -marker_copies(knitting.row(), name)
     else => 0
   }
+}
+
+// True if a row ends without "turn", and with no stitch on either needle.
+spec fn ends_piece(knitting: Needles, action: Action) -> Bool {
+  action is :end_row and stitches_in_row(knitting) == 0
 }
 
 // The stitches that an instruction's own numbers ask of the left needle.

@@ -137,6 +137,7 @@ fn Model.obey(edit self, action: Action) {
     :turn => @turn()
     :end_row => {
       if @tally().left > 0 { fail Refusal.unworked(Int(@tally().left)) }
+      if stitches(@row) == 0 { @row.clear() }
       @tips = @row.size
       @turn()
     }
