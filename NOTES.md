@@ -9,7 +9,7 @@
 3. Turning the work reverses the order exactly, markers included, even in the middle of a row.
 4. Stitches come back from a holder in the order that they have in the fabric, with their markers.
 5. The check stops at the first count or marker on which the two checkers differ, and never passes a pattern on which they do.
-6. A marker is in exactly one place from when it's placed until it's removed. Working stitches keeps the order of the markers, and of the stitches that it doesn't use up.
+6. A marker is in exactly one place from when it's placed until `rm`, or a row's end on bare needles, removes it. Nothing else removes one. Working stitches keeps the order of the markers, and of the stitches that it doesn't use up.
 7. An instruction that a knitter could follow goes ahead, apart from those that README.md refuses on bare needles or for passing a limit.
 8. A row is read as just the instructions that were written, and is never passed over as a label or as part of the comment above it.
 9. A range of rows gets the same verdict, counts and drawing as those rows written out.

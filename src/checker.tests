@@ -216,6 +216,7 @@ const bare_starts: List<Text> = [
   "",
   "pm a, ",
   "pm a\n",
+  "pm a, turn\n",
   "co 2\nbo 2, ",
   "pm a, co 2\nhold 2 on a, ",
   "co 1, pm a, co 1\nhold 2 on a, turn\nturn\n",

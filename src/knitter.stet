@@ -208,7 +208,7 @@ pub fn follow(edit knitting: Needles, action: Action) {
     :end_row => {
       unworked = stitch_count(knitting.left)
       if unworked > 0 { fail Refusal.unworked(unworked) }
-      knitting.slip_markers()
+      if knitting.is_bare() { knitting.clear_markers() } else { knitting.slip_markers() }
       knitting.turn()
     }
     :check_count(printed) => {

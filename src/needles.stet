@@ -267,6 +267,14 @@ pub fn Needles.remove_marker(edit self) {
   _ = @left.pop()
 }
 
+// Takes every marker off the needles.
+pub fn Needles.clear_markers(edit self) {
+  proved require @is_bare()
+
+  @left.clear()
+  @right.clear()
+}
+
 // Moves the next stitch or marker to the right needle.
 pub fn Needles.slip(edit self) {
   proved require not @left.is_empty()

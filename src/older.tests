@@ -496,6 +496,6 @@ test "the counts and markers arrive exactly, however large the numbers" (cast: u
   made = i128(cast) * times
   expect refusal == if made > 0 { "{2 * made} left unworked" } else { none }
   expect counts.left == 2 * made and counts.right == made
-  expect counts.markers["a"] is :in_row(after) and after == made
+  expect counts.markers.get("a") == if made > 0 { Spot.in_row(made) } else { none }
   expect count("co 1, co {cast} x {times}\nhold to end on b").0.holders["b"] == made + 1
 }

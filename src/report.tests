@@ -38,7 +38,7 @@ test "only what differs is flagged" {
 test "it says which checker refused" {
   expect report_on("co 1, pm a, co 1\nssk").lines()[1..3]
     == ["By stitches: marker a is in the middle of a decrease.", "By counts: it can be followed."]
-  expect report_on("pm a, pm b\nsm, sm").lines()[1..3]
+  expect report_on("pm a, pm b, turn\nsm, sm").lines()[1..3]
     == ["By stitches: it can be followed.", "By counts: no marker ahead."]
 }
 
@@ -81,9 +81,9 @@ test "both refuse a `to`, or a first stitch that's a yo or an m1, on bare needle
   text = each(
     "k to end",
     "sl to last 0",
-    "pm a\nk to m",
+    "pm a, turn\nk to m",
     "hold to end on a",
-    "pm a\nhold to m on b",
+    "pm a, turn\nhold to m on b",
     "yo",
     "m1 x 2",
     "(co 0, k0, yo, co 1) x 2",
@@ -98,7 +98,7 @@ test "any other reason comes before bare needles" {
   expect reasons("(yo, k1) x 1")
     == "it needs 1, but the left needle has 0 stitches. / needs 1, has 0."
   expect reasons("k to m") == "there's no marker on the left needle. / no marker ahead."
-  expect reasons("pm a\nk to 1 before m")
+  expect reasons("pm a, turn\nk to 1 before m")
     == "it needs 1, but the marker is 0 stitches away. / needs 1, has 0."
   expect reasons("yo to end")
     == "it uses no stitches, so it would never get there. / the repeat never ends."
@@ -111,8 +111,8 @@ test "anything else goes ahead on bare needles" {
     "co 1",
     "co 1\nhold 1 on a, rejoin a",
     "turn",
-    "pm a\nsm",
-    "pm a\nrm",
+    "pm a, turn\nsm",
+    "pm a, turn\nrm",
     "k0",
     "k2tog x 0",
     "hold 0 on a",

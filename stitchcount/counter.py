@@ -55,6 +55,8 @@ class Counter:
             case "end":
                 if self.left:
                     raise CountError(f"{self.left} left unworked")
+                if not self.right:
+                    self.markers.clear()
                 self.is_past_marker = True
                 self._turn()
             case "count":
