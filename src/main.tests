@@ -535,3 +535,19 @@ test "a finished piece's marker doesn't stand in for a forgotten one" with scena
     "Right needle  0            0",
   ]))
 }
+
+test "a stitch made after a partial row stays with its own shoulder" with scenarios {
+  input = """
+    co 12
+    k6, pm mid, k6
+    p4, hold 4 on neck, turn
+    yo, k4
+    p4, hold 1 more on neck, p4
+    k to end
+    p4, rejoin neck, bo to m, p to end [10 sts]
+    """
+  with_tool(() => expect_report(input, 0, [
+    "The two checks agree to the end.",
+    "59 stitches made: 10 on the needles, 0 on holders, 46 worked into others, 3 finished off.",
+  ]))
+}
