@@ -328,6 +328,9 @@ test holder_after {
   "hold 1 on h, sl7\nhold 1 more on h, sl6\nhold 1 more on h"                => "|=v%u=|"
   "sl3, hold 2 on h, sl3\nbo 1, kfb, sl1, turn, sl1, turn, hold 2 more on h" => "|=/m^o=|"
   "sl6, hold 2 on h\nyo, sl6\nsl5, hold 2 more on h"                         => "|=vnoo=|"
+  "sl3, hold 2 on h, turn\nyo, sl3\nsl3, hold 1 more on h"                   => "|=^mo=|"
+  "sl3, hold 2 on h, turn, turn, yo, turn, hold 1 more on h"                 => "|=m^o=|"
+  "hold 2 on h, turn\nyo, turn, hold 1 more on h"                            => "|=o%u=|"
   "sl6, hold 2 on h, m1\nhold 1 more on h"                                   => "|=nvm=|"
   "hold 2 on g, hold 2 on h, sl4\nsl4\nrejoin g, hold 3 more on h"           => "|=^m/%u=|"
   "sl6, pm a, sl1, pm b, sl1\nhold 2 on h, sl6\nsl5, hold 1 more on h, turn" => "|=on[b]v=|"

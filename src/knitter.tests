@@ -132,6 +132,32 @@ test "every holder is in the fabric's order, wherever its stitches came from" (
   }
 }
 
+type FewMoves = List<Move> where it.size <= 8
+
+test "after any turn, a new stitch lies beside the left needle's next" (
+  generated: FewMoves,
+  count: Few,
+) {
+  var knitting = knit("co 20\nhold 1 on a, k8, hold 2 on b, k4, hold 2 on z, turn")
+  for move in generated {
+    _ = refusal_of(edit knitting, move.action())
+    for kind in [Kind.yo, :m1, :co] {
+      var trial = copy knitting
+      _ = refusal_of(edit trial, :hold_more("z", u32(count)))
+      follow(edit trial, :turn)
+      next = numbers(trial.left).last() else continue
+      follow(edit trial, Move.stitches(kind, 1).action())
+      expect place_of(trial.made - 1, trial) + 1 == place_of(next, trial)
+    }
+  }
+}
+
+fn place_of(stitch: Size, knitting: Needles) -> Size {
+  fabric = Model.of(knitting).fabric
+  fabric.find_where(piece => piece is :stitch(number, _) and number == stitch)
+    else panic("it's in the fabric")
+}
+
 test "a row that grows fivefold each time" {
   text = "co 2\n" + "(yo x 3, kfb) to end\n".repeat(9)
   expect knit(text).left.size == 3_906_250

@@ -262,7 +262,7 @@ fn Model.turn(edit self) {
   for name in @holders.keys() { @holders[name].reverse() }
   @fabric.reverse()
   @passed = @fabric.size - @passed
-  if stitches(@row[..@tips]) == 0 { @pass_held() }
+  if stitches(@row[@tips..]) > 0 or stitches(@row) == 0 { @pass_held() }
 }
 
 pub fn Model.tally(self) -> Tally {
