@@ -46,10 +46,11 @@ pub fn Gaps.pass(edit self, left: [Item], right: [Item]) {
   cross(edit @left, left, edit @right, right)
 }
 
-// The needles have already changed hands. A row starts past any held stitches at its edge.
+// The needles have already changed hands. The knitting goes on past any held stitches at the tips,
+// unless that would part it from the only stitches on the needles.
 pub fn Gaps.turn(edit self, left: [Item], right: [Item]) {
   swap(edit @left, edit @right)
-  if anchor_at_tip(right) is none { @pass(left, right) }
+  if anchor_at_tip(left) is not none or anchor_at_tip(right) is none { @pass(left, right) }
 }
 
 // Keeps the place of the left needle's items, from the index `start` to its tip. That takes several

@@ -52,9 +52,9 @@ class Gaps:
         self._pass(left + count, right)
 
     def turn(self, left, right):
-        """The needles have already changed hands. A row starts past any held stitches at its edge."""
+        """The needles have already changed hands. Gaps at the tips are passed, unless every stitch is behind them."""
         self.ahead, self.behind = self.behind, self.ahead
-        if right == 0:
+        if left or not right:
             self._pass(left, right)
 
     def _pass(self, left, right):
