@@ -551,3 +551,62 @@ test "a stitch made after a partial row stays with its own shoulder" with scenar
     "59 stitches made: 10 on the needles, 0 on holders, 46 worked into others, 3 finished off.",
   ]))
 }
+
+test "a neck keeps its place in a front that's rejoined after a cast-on" with scenarios {
+  input = """
+    co 10
+    k5, pm mid, k5
+    p4, hold 2 on neck, p4
+    hold to end on front
+    co 2, rejoin front, p3, hold 2 more on neck, p3
+    k to end
+    p5, rejoin neck, bo to m, p to end [10 sts]
+    """
+  with_tool(() => expect_report(input, 0, [
+    "The two checks agree to the end.",
+    "54 stitches made: 10 on the needles, 0 on holders, 42 worked into others, 2 finished off.",
+  ]))
+}
+
+test "a neck keeps its place in a front that's joined to a back's far edge" with scenarios {
+  input = """
+    Front: co 10
+    Row 1: k5, pm mid, k5
+    Row 2: p4, hold 2 on neck, p4
+    Row 3: hold to end on front
+    Back: co 6
+    Row 1: p to end
+    Join: k to end, rejoin front, k3, hold 2 more on neck, k3
+    Next row: p to end
+    Band: k9, rejoin neck, bo to m, k to end [15 sts]
+    """
+  with_tool(() => expect_report(input, 1, [
+    `Line 9, Band, at "[15 sts]": the printed count is wrong.`,
+    "By stitches: it says 15, but the needles have 14 stitches.",
+    "By counts: says 15, has 14.",
+    "",
+    "By stitches  O=vvvvvvvvv[mid]vvvvv=>  <==O",
+    "By counts            O=(9)[mid](5)=>  <==O",
+    "Key: v k, [name] marker, (9) nine stitches. The row starts at the right.",
+    "",
+    "              By stitches  By counts",
+    "Left needle   14           14",
+    "Right needle  0            0",
+    "Marker mid    after 5      after 5",
+  ]))
+}
+
+test "two necks on one holder change places when their pieces do" with scenarios {
+  input = """
+    Front: co 5, pm front, co 5
+    p to end
+    k4, hold 2 on neck, k4
+    hold to end on front
+    Back: co 4, pm back, co 4
+    p to end
+    k2, hold 4 more on neck, k2, rejoin front, k3, hold 2 more on neck, k3
+    p to end
+    k2, rejoin neck, k2, rm, k4, sm, pm back, k to end [18 sts]
+    """
+  with_tool(() => { expect run_command("", input: input).exit_code == 0 })
+}
