@@ -11,13 +11,14 @@ pub type Piece = stitch(number: Size, kind: Kind) | marker(Text)
 
 // The row and the holders are in knitting order. The pieces before `tips` are on the right needle.
 // The fabric has the row's stitches and all that's held, in order, and its first `passed` pieces
-// are behind the tips.
+// are behind the tips. `within` pairs each held piece with any other holder that it would move with.
 pub data Model {
   row: List<Piece> = [],
   tips: Size = 0,
   holders: Map<Text, List<Piece>> = Map(),
   fabric: List<Piece> = [],
   passed: Size = 0,
+  within: Set<(Piece, Text)> = Set(),
   made: Size = 0,
   worked: List<Worked> = [],
   finished: List<Size> = [],
@@ -113,6 +114,7 @@ fn Model.obey(edit self, action: Action) {
       @refuse_if_bare(reach, [])
       held = @take_off(count)
       @holders[name] = held
+      @enclose(name, held)
     }
     :hold_more(name, wanted) => {
       count = @repeats(:times(wanted), 1)
@@ -120,11 +122,17 @@ fn Model.obey(edit self, action: Action) {
       added = @take_off(count)
       held = @holders[name] + added
       @holders[name] = @fabric.filter(piece => held.has(piece))
+      @enclose(name, held)
     }
     :rejoin(name) => {
       held = @holders.swap_remove(name) else fail Refusal.no_holder(name)
+      @enclose(name, held)
+      carried = @fabric.filter(piece => @within.has((piece, name)))
       @row.replace_range(@tips, @tips, held)
-      @bring_to_tips(held)
+      @bring_to_tips(held, carried)
+      for _, edit waiting in @holders { waiting = @fabric.filter(piece => waiting.has(piece)) }
+      moved = @holders.keys().filter(other => @holders[other].any(piece => carried.has(piece)))
+      @within.retain(((piece, other)) => moved.has(other) or not carried.has(piece))
     }
     :place_marker(name) => {
       if @tally().markers.has(name) { fail Refusal.marker_in_use(name) }
@@ -233,15 +241,26 @@ fn Model.hold_next(edit self) -> Piece {
   @row.remove(@tips)
 }
 
-// Rejoined pieces move no further than it takes to get between the stitches at the two tips.
-fn Model.bring_to_tips(edit self, rejoined: [Piece]) {
+fn Model.enclose(edit self, name: Str, held: [Piece]) {
+  for stretch in @fabric.split_where(piece => @row.has(piece)) {
+    first = stretch.find_where(piece => held.has(piece)) else continue
+    last = stretch.find_last_where(piece => held.has(piece)) else continue
+    for piece in stretch[first..last] {
+      if not held.has(piece) { @within.add((piece, name)) }
+    }
+  }
+}
+
+// Pieces move no further than it takes to get between the stitches at the two tips.
+fn Model.bring_to_tips(edit self, rejoined: [Piece], carried: [Piece]) {
+  moving = rejoined + carried
   behind = @row[..@tips].last_where(piece => piece is :stitch(_, _))
   ahead = @row[@tips + rejoined.size..].first_where(piece => piece is :stitch(_, _))
   start = @fabric.find_where(piece => piece == behind).map(at => at + 1) else 0
   end = @fabric.find_where(piece => piece == ahead) else @fabric.size
-  before = @fabric[..start].sorted_by(piece => rejoined.has(piece))
-  after = @fabric[end..].sorted_by(piece => not rejoined.has(piece))
-  @passed = before.count(piece => not rejoined.has(piece))
+  before = @fabric[..start].sorted_by(piece => moving.has(piece))
+  after = @fabric[end..].sorted_by(piece => not moving.has(piece))
+  @passed = before.count(piece => not moving.has(piece))
   @fabric = before + @fabric[start..end] + after
   @fabric.retain(piece => piece is :stitch(_, _) or not rejoined.has(piece))
   @pass_held()
