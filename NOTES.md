@@ -7,7 +7,7 @@
 1. No stitch is lost or counted twice. Every stitch made is in exactly one place: on a needle, on a holder, worked into another stitch or finished off.
 2. An instruction that needs more stitches than are there stops the check at that instruction, and one that has enough is never said to be short.
 3. Turning the work reverses the order exactly, markers included, even in the middle of a row.
-4. Stitches come back from a holder in the order that they have in the fabric, with their markers.
+4. Stitches come back from a holder in the order that they have in the fabric, with their markers, also after partial rows and after the piece around them has moved.
 5. The check stops at the first count or marker on which the two checkers differ, and never passes a pattern on which they do.
 6. A marker is in exactly one place from when it's placed until `rm`, or a row's end on bare needles, removes it. Nothing else removes one. Working stitches keeps the order of the markers, and of the stitches that it doesn't use up.
 7. An instruction that a knitter could follow goes ahead, apart from those that README.md refuses on bare needles or for passing a limit.
@@ -32,9 +32,9 @@
 - `bo 3` uses three stitches. The loop that a knitter would be left with counts as the first stitch of the next instruction.
 - Working, binding off or holding a stitch slips any markers in front of it, so `sm` is optional there. `co`, `yo` and `m1` don't.
 - A holder takes the markers between its stitches, and not those at its two ends. A held marker is compared by its holder alone, until it's rejoined.
-- `hold 2 more` takes only the markers between its own stitches, so one that lies between those and the holder's stays on the needles. If its stitches are on both sides of the holder's, a marker there stays with the stitch before it.
+- `hold 2 more` takes only the markers between its own stitches, so one that lies between those and the holder's stays on the needles. If its stitches are on both sides of the holder's, a marker there stays with the stitch before it. So it does when a rejoin moves part of a holder.
 - A holder is in use from `hold`, even `hold 0`, until `rejoin`.
-- Held stitches keep their place in the fabric, between the stitches on either side. A `co`, `yo` or `m1` at that very place stays on the side that the knitting came from, but a turn, a `hold` and a `rejoin` each go past them. A turn doesn't if it leaves stitches on the right needle alone. A decrease across it comes after them. Stitches that are rejoined somewhere else take that new place.
+- Held stitches keep their place in the fabric, between the stitches on either side. A `co`, `yo` or `m1` at that very place stays on the side that the knitting came from, but a turn, a `hold` and a `rejoin` each go past them. A turn doesn't if it leaves stitches on the right needle alone. A decrease across it comes after them.
 - `to m` works nothing if a marker is already at the left needle's tip, and nor does `to end` if only the right needle has stitches. A repeat that takes no stitches, as in `yo to end`, is refused even with no distance to go.
 - Brackets that go `to end` or `to m` may hold `k4` or `k2tog x 2`, but not `k2 x 2` or another `to`.
 - Every line turns the work, even with empty needles. To rejoin from the other side, add a `turn`.

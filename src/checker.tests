@@ -336,3 +336,24 @@ test holder_after {
   "sl6, pm a, sl1, pm b, sl1\nhold 2 on h, sl6\nsl5, hold 1 more on h, turn" => "|=on[b]v=|"
   "sl5, pm a, sl2, pm b, sl1\nsl8\nsl6, hold 2 on h\nsl6\nsl4, hold 2 more on h" => "|=v[b]no[a]^=|"
 }
+
+// Piece f is rejoined at the row's end, and then the whole row goes on h, which shows its order.
+fn fabric_after(row: Str) -> Text {
+  moved = "{row}, sl to end, rejoin f, sl to end\nsl to end\n"
+  live = check("co 8\n{moved}").counts.left
+  holder_after("{moved}hold {live} more on h")
+}
+
+test fabric_after {
+  // Stitches go with the piece around them, however it was held.
+  "sl1, hold 1 on h, turn, sl1, turn, hold 2 on f"  => "|=/%uvno^m=|"
+  "hold 1 on f, hold 1 on h, hold 1 more on f"      => "|=/%uvno^m=|"
+  "hold 1 on f, hold 1 on h, sl1, hold 1 more on f, turn, bo 1, turn" => "|=m%uvno^=|"
+  "hold 1 on f, hold 1 on h, hold 1 on g, hold 1 more on f, rejoin g" => "|=m%uvno^/=|"
+  // At its edge, or beside stitches that it never took, they stay.
+  "hold 1 on h, hold 2 on f"                        => "|=/%vno^mu=|"
+  "hold 2 on f, hold 1 on h"                        => "|=%uvno^m/=|"
+  "hold 1 on f, hold 1 on h, sl1, hold 1 more on f" => "|=muvno^/%=|"
+  // So do those that have left it along with a smaller piece.
+  "hold 1 on f, hold 1 on g, hold 1 on h, hold 1 more on g, hold 1 more on f, rejoin g" => "|=^uvnom/%=|"
+}

@@ -3,8 +3,9 @@
 import ./needles { Item, copies, marker_copies, stitch_count }
 
 // A place in the row for `size` of a holder's items. Its anchor is the number of the nearest stitch
-// toward its needle's knob, if there is one. The markers on the needles play no part.
-pub data Gap { holder: Text, size: Size, anchor: Size? }
+// toward its needle's knob, if there is one. The markers on the needles play no part. It's `within`
+// the pieces on some other holders, and moves with any of those that's rejoined.
+pub data Gap { holder: Text, size: Size, anchor: Size?, within: Set<Text> = Set() }
 
 // Like its items, each needle's gaps run from its knob to its tip. A holder's items fill its gaps
 // in order.
@@ -16,6 +17,28 @@ pub spec fn Gaps.room_for(self, holder: Str) -> Int {
 
 spec fn room_in(gaps: [Gap], holder: Str) -> Int {
   gaps.sum(gap => if gap.holder == holder { gap.size } else { 0 })
+}
+
+// True if any of a holder's gaps is within the piece on another.
+pub spec fn Gaps.lies_within(self, holder: Str, piece: Str) -> Bool {
+  has_within(@left, holder, piece) or has_within(@right, holder, piece)
+}
+
+spec fn has_within(gaps: [Gap], holder: Str, piece: Str) -> Bool {
+  any at, gap in gaps {
+    gap.holder == holder and (gap.within.has(piece) or is_enclosed(gaps, at, piece))
+  }
+}
+
+spec fn is_enclosed(gaps: [Gap], at: Int, piece: Str) -> Bool {
+  any start, first in gaps {
+    any end, last in gaps {
+      start < at < end
+        and first.holder == piece
+        and last.holder == piece
+        and first.anchor == last.anchor
+    }
+  }
 }
 
 fn anchor_at_tip(needle: [Item]) -> Size? {
@@ -75,6 +98,91 @@ pub fn Gaps.open(edit self, holder: Str, start: Size, left: [Item], right: [Item
     end = cut
     @pass(left[..end], right)
   }
+
+  @enclose(holder)
+}
+
+// Notes the gaps that lie between two of a holder's, with no stitch of the needles in between.
+pub fn Gaps.enclose(edit self, piece: Str) {
+  claim every name: Text { @room_for(name) == (old self).room_for(name) }
+
+  enclose_in(edit @left, piece)
+  enclose_in(edit @right, piece)
+}
+
+fn enclose_in(edit gaps: [Gap], piece: Str) {
+  claim every name: Text { room_in(gaps, name) == room_in(old gaps, name) }
+
+  var start = 0
+  for end in 0..gaps.size {
+    if gaps[end].holder != piece { continue }
+    if start > 0 and gaps[start - 1].anchor == gaps[end].anchor {
+      for at in start..end { gaps[at].within.add(piece) }
+    }
+
+    start = end + 1
+  }
+}
+
+pub fn Gaps.holders_within(self, piece: Str) -> Set<Text> {
+  var holders = Set<Text>()
+  for gap in @left {
+    if gap.within.has(piece) { holders.add(gap.holder) }
+  }
+
+  for gap in @right {
+    if gap.within.has(piece) { holders.add(gap.holder) }
+  }
+
+  holders
+}
+
+// True if the gap will be between the tips once the holder `piece` has been brought there.
+fn Gap.comes_to_tip(self, piece: Str, tip: Size?) -> Bool {
+  @anchor == tip or @holder == piece or @within.has(piece)
+}
+
+// Brings a piece's gaps, and those within it, to their needle's tip. They're then no longer within
+// any piece that wasn't `carried` along.
+fn gather(edit gaps: List<Gap>, piece: Str, carried: Set<Text>, tip: Size?) {
+  claim every name: Text { room_in(gaps, name) == room_in(old gaps, name) }
+
+  gaps.sort_by(gap => gap.comes_to_tip(piece, tip))
+  for edit gap in gaps {
+    if gap.comes_to_tip(piece, tip) { gap.anchor = tip }
+    if gap.within.has(piece) { gap.within.retain(other => carried.has(other)) }
+  }
+}
+
+// Puts a holder's items in the order that its gaps will have once `piece` is rejoined, which may
+// take some of them past others. The items lie as they would on the left needle.
+pub fn Gaps.reorder(self, holder: Str, edit held: [Item], piece: Str, left: [Item], right: [Item]) {
+  proved require @room_for(holder) == held.size
+  claim is_permutation(held, old held)
+
+  gather_items(edit held, holder, @left, piece, anchor_at_tip(left))
+  held.reverse()
+  gather_items(edit held, holder, @right, piece, anchor_at_tip(right))
+  held.reverse()
+}
+
+// Moves the items that fill one needle's gaps, which come first, as `gather` moves those gaps.
+fn gather_items(edit held: [Item], holder: Str, gaps: [Gap], piece: Str, tip: Size?) {
+  proved require room_in(gaps, holder) <= held.size
+  claim is_permutation(held, old held)
+
+  var staying = 0, end = 0
+  for at, gap in gaps {
+    invariant 0 <= staying <= end and end == room_in(gaps[..at], holder)
+
+    if gap.holder != holder { continue }
+    if not gap.comes_to_tip(piece, tip) {
+      held[staying..end + gap.size].rotate_left(end - staying)
+      staying += gap.size
+    }
+
+    end += gap.size
+  }
 }
 
 fn is_anchor(item: Item, anchor: Size?) -> Bool {
@@ -82,15 +190,18 @@ fn is_anchor(item: Item, anchor: Size?) -> Bool {
 }
 
 // Forgets a holder, whose items are now on the left needle from the index `start`. Other holders'
-// gaps that were between the tips keep their places among those items.
+// gaps that were within it, or between the tips, keep their places among those items.
 pub fn Gaps.close(edit self, holder: Str, start: Size, left: [Item], right: [Item]) {
   proved require start + @room_for(holder) == left.size
   claim every name: Text {
     @room_for(name) == if name == holder { 0 } else { (old self).room_for(name) }
   }
 
-  cross(edit @right, right, edit @left, left[..start])
+  carried = @holders_within(holder)
   between_tips = anchor_at_tip(left[..start])
+  gather(edit @left, holder, carried, between_tips)
+  gather(edit @right, holder, carried, anchor_at_tip(right))
+  cross(edit @right, right, edit @left, left[..start])
   var end = start
   spec before = @left
   for at, edit gap in @left {

@@ -123,10 +123,13 @@ pub fn follow(edit knitting: Needles, action: Action) {
       and knitting.held(holder) is none
   }
 
+  // Another holder keeps all that it has, and changes its order only if some of that moves too.
+  claim if action is :rejoin(holder) { knitting.keeps_other_holders(holder, old knitting) }
+
   // Nothing else changes a holder.
   claim every name: Text {
-    action is :turn | :end_row
-      or (action is :hold(holder, _) | :hold_more(holder, _) | :rejoin(holder) and holder == name)
+    action is :turn | :end_row | :rejoin(_)
+      or (action is :hold(holder, _) | :hold_more(holder, _) and holder == name)
       or knitting.held(name) == (old knitting).held(name)
   }
 

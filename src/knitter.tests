@@ -107,6 +107,31 @@ test "more stitches go on a holder as a plain knitter's do" (
   }
 }
 
+type Handling = hold(Name, Few) | rejoin(Name) | slip(Few) | bind_off | cast_on | turn
+
+test "pieces within pieces move as a plain knitter's do" (steps: List<Handling>) {
+  for opening in [
+    "sl5, hold 1 on z, hold 2 on a, turn, sl2, turn, hold 4 on b, turn, sl1, turn, hold 2 on c",
+    "sl2, hold 1 on b, sl1, hold 1 on a, sl1, hold 1 more on b, sl2, hold 1 more on a, turn, sl2",
+  ] {
+    var knitting = knit("co 7, pm a, co 7\n{opening}, turn, turn")
+    var plain = Model.of(knitting)
+    for step in steps {
+      // Either the `hold_more` or the `hold` goes ahead.
+      tried: List<Move> = match step {
+        :hold(holder, count) => [:hold_more(holder, count), :hold(holder, count)]
+        :rejoin(holder) => [:rejoin(holder)]
+        :slip(count) => [:stitches(:sl, count)]
+        :bind_off => [:stitches(:bo, 1)]
+        :cast_on => [:stitches(:co, 1)]
+        :turn => [:turn]
+      }
+
+      for move in tried { follow_both(edit knitting, edit plain, move.action()) }
+    }
+  }
+}
+
 type Shaping = slip(Few) | hold_more(Name, Few) | turn
 
 fn numbers(items: [Item]) -> List<Size> {

@@ -11,7 +11,8 @@ pub type Piece = stitch(number: Size, kind: Kind) | marker(Text)
 
 // The row and the holders are in knitting order. The pieces before `tips` are on the right needle.
 // The fabric has the row's stitches and all that's held, in order, and its first `passed` pieces
-// are behind the tips. `within` pairs each held piece with any other holder that it would move with.
+// are behind the tips. `within` pairs each held piece with any other holder that it would move
+// with.
 pub data Model {
   row: List<Piece> = [],
   tips: Size = 0,
@@ -38,13 +39,13 @@ pub fn Model.of(knitting: Needles) -> Model {
     finished: knitting.finished,
   }
 
-  var unplaced = copy model.holders
-  behind = filled(slots(knitting.right, knitting.gaps.right), edit unplaced)
-  ahead = filled(slots(knitting.left, knitting.gaps.left).reversed(), edit unplaced)
-  Model { ..model, fabric: behind + ahead, passed: behind.size }
+  var unplaced = copy model.holders, within = Set<(Piece, Text)>()
+  behind = filled(slots(knitting.right, knitting.gaps.right), edit unplaced, edit within)
+  ahead = filled(slots(knitting.left, knitting.gaps.left).reversed(), edit unplaced, edit within)
+  Model { ..model, fabric: behind + ahead, passed: behind.size, within }
 }
 
-type Slot = live(Piece) | held(holder: Text, size: Size)
+type Slot = live(Piece) | held(Gap)
 
 // A needle's stitches and gaps, from its knob.
 fn slots(needle: [Item], gaps: [Gap]) -> List<Slot> {
@@ -59,16 +60,22 @@ fn slots(needle: [Item], gaps: [Gap]) -> List<Slot> {
 }
 
 fn anchored(gaps: [Gap], anchor: Size?) -> List<Slot> {
-  gaps.filter(gap => gap.anchor == anchor).map(gap => Slot.held(gap.holder, gap.size))
+  gaps.filter(gap => gap.anchor == anchor).map(gap => Slot.held(gap))
 }
 
-fn filled(row: [Slot], edit holders: Map<Text, List<Piece>>) -> List<Piece> {
+fn filled(
+  row: [Slot],
+  edit holders: Map<Text, List<Piece>>,
+  edit within: Set<(Piece, Text)>,
+) -> List<Piece> {
   var fabric = List<Piece>()
   for slot in row {
     match slot {
       :live(piece) => fabric.push(piece)
-      :held(holder, size) => {
-        for _ in 0..size { fabric.push(holders[holder].remove(0)) }
+      :held(gap) => for _ in 0..gap.size {
+        piece = holders[gap.holder].remove(0)
+        for other in gap.within { within.add((piece, other)) }
+        fabric.push(piece)
       }
     }
   }
@@ -132,6 +139,7 @@ fn Model.obey(edit self, action: Action) {
       @bring_to_tips(held, carried)
       for _, edit waiting in @holders { waiting = @fabric.filter(piece => waiting.has(piece)) }
       moved = @holders.keys().filter(other => @holders[other].any(piece => carried.has(piece)))
+      @within.retain(((piece, _)) => not held.has(piece))
       @within.retain(((piece, other)) => moved.has(other) or not carried.has(piece))
     }
     :place_marker(name) => {

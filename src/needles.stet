@@ -168,6 +168,19 @@ pub spec fn Needles.has_held_more(self, name: Str, before: Needles) -> Bool {
     and piece.last() is not some(:marker(_))
 }
 
+// True if each holder but `piece` has the items that it had, and in the same order unless some of
+// them lay within that piece.
+pub spec fn Needles.keeps_other_holders(self, piece: Str, before: Needles) -> Bool {
+  every name: Text {
+    name == piece
+      or @held(name) == before.held(name)
+      or (before.gaps.lies_within(name, piece)
+        and @held(name) is some(has)
+        and before.held(name) is some(had)
+        and is_permutation(has, had))
+  }
+}
+
 pub spec fn Needles.stitches_on(self, name: Str) -> Int {
   holder = @holders.get(name) else return 0
   stitch_count(holder.items)
@@ -223,17 +236,34 @@ pub fn Needles.hold_more(edit self, name: Str, start: Size) {
   @holders[name] = Holder { items, was_turned: @is_turned }
 }
 
-// Empties a holder onto the left needle's tip.
+// Empties a holder onto the left needle's tip. What was held from within it moves along with it.
 pub fn Needles.rejoin(edit self, name: Str) {
   require @holders.has(name)
   claim (old self).held(name) is some(items) and @left == old @left + items
   claim not @holders.has(name)
+  claim @keeps_other_holders(name, old self)
+
+  @gaps.enclose(name)
+  carried = @gaps.holders_within(name)
+  for other in @holders.keys() {
+    if other != name and carried.has(other) { @reorder(other, name) }
+  }
 
   var holder = @holders.swap_remove(name) else panic("there's no such holder")
   if holder.was_turned != @is_turned { holder.items.reverse() }
   start = @left.size
   @left.append(take holder.items)
   @gaps.close(name, start, @left, @right)
+}
+
+// Gives a holder the order that the fabric will have once `piece` is rejoined.
+fn Needles.reorder(edit self, name: Str, piece: Str) {
+  require @holders.has(name)
+
+  var holder = @holders.swap_remove(name) else panic("there's no such holder")
+  if holder.was_turned != @is_turned { holder.items.reverse() }
+  @gaps.reorder(name, edit holder.items, piece, @left, @right)
+  @holders[name] = Holder { items: take holder.items, was_turned: @is_turned }
 }
 
 // Returns the marker at the left needle's tip.

@@ -129,8 +129,26 @@ class Counter:
             if held_on == holder:
                 self.markers[name] = self.right + distance
                 del self.held_markers[name]
+        self._carry_along(holder)
         self.gaps.rejoin(holder, count, self.left, self.right)
         self.left += count
+
+    def _carry_along(self, piece):
+        """Moves what was held from within a piece. A held marker stays with the stitch that's before it."""
+        self.gaps.enclose(piece)
+        carried = self.gaps.holders_within(piece)
+        if not carried:
+            return
+        homes = {}
+        for name, (holder, distance, side) in self.held_markers.items():
+            if holder in carried:
+                starts = self.gaps.starts(holder, side == self.is_turned)
+                gap = next(gap for gap in reversed(starts) if starts[gap] < distance)
+                homes[name] = gap, distance - starts[gap]
+        self.gaps.gather(piece, carried, self.left, self.right)
+        for name, (gap, distance) in homes.items():
+            holder, _, side = self.held_markers[name]
+            self.held_markers[name] = holder, self.gaps.starts(holder, side == self.is_turned)[gap] + distance, side
 
     def _require_holder(self, holder):
         if holder not in self.holders:

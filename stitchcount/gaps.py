@@ -1,4 +1,5 @@
 """Counts where held stitches lie in the row, which says where more of them go on a holder."""
+from itertools import accumulate, pairwise
 
 
 class Gap:
@@ -6,6 +7,7 @@ class Gap:
         self.holder = holder
         self.stitches = stitches  # how many of the holder's belong here
         self.depth = depth  # stitches between it and its needle's knob
+        self.within = set()  # the other holders that it moves with, when they're rejoined
 
 
 class Gaps:
@@ -19,6 +21,12 @@ class Gaps:
         """Returns (distance, stitches) for each of a holder's gaps, in order. One that's behind is 0 away."""
         behind = [(0, gap.stitches) for gap in self.behind if gap.holder == holder]
         return behind + [(left - gap.depth, gap.stitches) for gap in reversed(self.ahead) if gap.holder == holder]
+
+    def starts(self, holder, is_forward):
+        """Returns how many of a holder's stitches come before each of its gaps, from one end of the row."""
+        row = self.behind + self.ahead[::-1] if is_forward else self.ahead + self.behind[::-1]
+        gaps = [gap for gap in row if gap.holder == holder]
+        return dict(zip(gaps, accumulate((gap.stitches for gap in gaps), initial=0)))
 
     def work(self, taken, given_before, left, right):
         while self.ahead and left - self.ahead[-1].depth < taken:
@@ -34,6 +42,27 @@ class Gaps:
             self._put_behind(Gap(holder, left - cut, right))
             left = cut
             self._pass(left, right)
+        self.enclose(holder)
+
+    def enclose(self, holder):
+        """Notes the gaps that lie between two of a holder's, with no stitch of the needles in between."""
+        for gaps in self.ahead, self.behind:
+            for start, end in pairwise(at for at, gap in enumerate(gaps) if gap.holder == holder):
+                if gaps[start].depth == gaps[end].depth:
+                    for gap in gaps[start + 1:end]:
+                        gap.within.add(holder)
+
+    def holders_within(self, holder):
+        return {gap.holder for gap in self.ahead + self.behind if holder in gap.within}
+
+    def gather(self, holder, carried, left, right):
+        """Brings a holder's gaps, and those within it, to the tips. They leave any piece that isn't carried along."""
+        for gaps, tip in (self.ahead, left), (self.behind, right):
+            for gap in gaps:
+                if gap.holder == holder or holder in gap.within:
+                    gap.depth = tip
+                    gap.within &= carried
+            gaps.sort(key=lambda gap: gap.depth)
 
     def rejoin(self, holder, count, left, right):
         """Other holders' gaps that are between the tips keep their places among the rejoined stitches."""
@@ -64,7 +93,8 @@ class Gaps:
             self._put_behind(gap)
 
     def _put_behind(self, gap):
-        if self.behind and self.behind[-1].depth == gap.depth and self.behind[-1].holder == gap.holder:
-            self.behind[-1].stitches += gap.stitches
+        last = self.behind[-1] if self.behind else None
+        if last and last.depth == gap.depth and last.holder == gap.holder and last.within == gap.within:
+            last.stitches += gap.stitches
         else:
             self.behind.append(gap)
