@@ -105,6 +105,9 @@ pub fn Gaps.open(edit self, holder: Str, start: Size, left: [Item], right: [Item
 // Notes the gaps that lie between two of a holder's, with no stitch of the needles in between.
 pub fn Gaps.enclose(edit self, piece: Str) {
   claim every name: Text { @room_for(name) == (old self).room_for(name) }
+  claim every name: Text {
+    if @lies_within(name, piece) { (old self).lies_within(name, piece) }
+  }
 
   enclose_in(edit @left, piece)
   enclose_in(edit @right, piece)
@@ -112,19 +115,41 @@ pub fn Gaps.enclose(edit self, piece: Str) {
 
 fn enclose_in(edit gaps: [Gap], piece: Str) {
   claim every name: Text { room_in(gaps, name) == room_in(old gaps, name) }
+  claim every name: Text {
+    if has_within(gaps, name, piece) { has_within(old gaps, name, piece) }
+  }
 
   var start = 0
   for end in 0..gaps.size {
+    invariant notes_only_enclosed(gaps, old gaps, piece)
+    invariant start == 0 or (0 < start <= end and gaps[start - 1].holder == piece)
+
     if gaps[end].holder != piece { continue }
     if start > 0 and gaps[start - 1].anchor == gaps[end].anchor {
-      for at in start..end { gaps[at].within.add(piece) }
+      for at in start..end {
+        invariant notes_only_enclosed(gaps, old gaps, piece)
+
+        gaps[at].within.add(piece)
+      }
     }
 
     start = end + 1
   }
 }
 
+spec fn notes_only_enclosed(gaps: [Gap], before: [Gap], piece: Str) -> Bool {
+  gaps.size == before.size and every at, gap in gaps {
+    gap.holder == before[at].holder
+      and gap.anchor == before[at].anchor
+      and if gap.within.has(piece) {
+        before[at].within.has(piece) or is_enclosed(before, at, piece)
+      }
+  }
+}
+
 pub fn Gaps.holders_within(self, piece: Str) -> Set<Text> {
+  claim every name in result { @lies_within(name, piece) }
+
   var holders = Set<Text>()
   for gap in @left {
     if gap.within.has(piece) { holders.add(gap.holder) }

@@ -242,13 +242,13 @@ pub fn Needles.rejoin(edit self, name: Str) {
   claim (old self).held(name) is some(items) and @left == old @left + items
   claim not @holders.has(name)
   claim @keeps_other_holders(name, old self)
-
-  @gaps.enclose(name)
-  carried = @gaps.holders_within(name)
-  for other in @holders.keys() {
-    if other != name and carried.has(other) { @reorder(other, name) }
+  claim @right == old @right and @made == old @made
+  claim every marker: Text {
+    @places_of_marker(marker) == (old self).places_of_marker(marker)
   }
 
+  @gaps.enclose(name)
+  @reorder_holders_within(name)
   var holder = @holders.swap_remove(name) else panic("there's no such holder")
   if holder.was_turned != @is_turned { holder.items.reverse() }
   start = @left.size
@@ -256,9 +256,37 @@ pub fn Needles.rejoin(edit self, name: Str) {
   @gaps.close(name, start, @left, @right)
 }
 
-// Gives a holder the order that the fabric will have once `piece` is rejoined.
+// Gives the other holders the order that the fabric will have once `piece` is rejoined.
+fn Needles.reorder_holders_within(edit self, piece: Str) {
+  claim never panics
+  claim @keeps_needles_and_markers_of(old self) and @keeps_other_holders(piece, old self)
+  claim @held(piece) == (old self).held(piece)
+
+  carried = @gaps.holders_within(piece)
+  for name in carried {
+    invariant @keeps_needles_and_markers_of(old self) and @keeps_other_holders(piece, old self)
+    invariant every other: Text {
+      if other == piece or _rest.has(other) { @held(other) == (old self).held(other) }
+    }
+
+    if name != piece and @holders.has(name) { @reorder(name, piece) }
+  }
+}
+
+spec fn Needles.keeps_needles_and_markers_of(self, before: Needles) -> Bool {
+  @left == before.left
+    and @right == before.right
+    and @made == before.made
+    and identical(@gaps, before.gaps)
+    and every name: Text { @places_of_marker(name) == before.places_of_marker(name) }
+}
+
 fn Needles.reorder(edit self, name: Str, piece: Str) {
-  require @holders.has(name)
+  proved require @holders.has(name)
+  claim never panics
+  claim @keeps_needles_and_markers_of(old self)
+  claim @held(name) is some(has) and (old self).held(name) is some(had) and is_permutation(has, had)
+  claim every other: Text { other == name or @held(other) == (old self).held(other) }
 
   var holder = @holders.swap_remove(name) else panic("there's no such holder")
   if holder.was_turned != @is_turned { holder.items.reverse() }
@@ -300,6 +328,10 @@ pub fn Needles.remove_marker(edit self) {
 // Takes every marker off the needles.
 pub fn Needles.clear_markers(edit self) {
   proved require @is_bare()
+  claim every name: Text {
+    @places_of_marker(name)
+      == (old self).places_of_marker(name) - marker_copies((old self).row(), name)
+  }
 
   @left.clear()
   @right.clear()
