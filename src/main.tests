@@ -610,3 +610,17 @@ test "two necks on one holder change places when their pieces do" with scenarios
     """
   with_tool(() => { expect run_command("", input: input).exit_code == 0 })
 }
+
+test "a stray colon doesn't hide a Repeat or a printed count" with scenarios {
+  (input, message) = each(
+    (
+      "co 4\nPattern repeat: k4\nRepeat last row 3 more times: k to end\n",
+      `line 3: "Repeat last row 3 more times" can't be a label, since it has a Repeat in it`,
+    ),
+    (
+      "co 4\nRow 1 [RS]: k4\nRow 2 [5 sts]: p4\n",
+      `line 3: "Row 2 [5 sts]" can't be a label, since it has a printed count in it`,
+    ),
+  )
+  with_tool(() => expect_complaint(input, message))
+}
