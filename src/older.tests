@@ -169,6 +169,27 @@ test "no row is taken for a label" (row: Row) {
   }
 }
 
+test "no Repeat or printed count is taken for a label, or for part of one" (number: Few) {
+  for (sizes, count) in [("", "{number}"), ("Sizes: S (M, L)", "{number} (1,2 )"), ("", "1(2)")] {
+    for words in [
+      "Repeat last row {count} more times",
+      "REP\u{a0} LAST {count} rows 1 more time",
+      "rep last",
+      "[{count} sts]",
+      "[ {count}ST ]",
+    ] {
+      for label in [words, "Row 1 {words}", "Hem ({words})", "Row 1.{words}, RS"] {
+        expect slip_in("{sizes}\nco 4\n{label}: k4")?.line == 3
+      }
+    }
+  }
+}
+
+test "a label that only looks like a Repeat or a printed count is read" {
+  label = each("Pattern repeat", "Last repeat", "Prep last edge", "Rep lasts", "Row 1 [RS]", "[5]")
+  expect actions("{label}: k4") == actions("k4")
+}
+
 const joins: List<Text> = ["-", " - ", " -", "–", " – ", "– ", "to", " to ", " TO ", "\u{a0}to\t"]
 
 type ShortRow = Row where it.size <= 4
