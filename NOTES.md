@@ -25,7 +25,7 @@
 - Sizes are written like a graded number, as `S (M, L)`, and may end with a full stop. `S, M, L` can't be read. Names that differ only in capitals are the same name, and their letters may be of any alphabet.
 - Singular and plural needn't fit the number, so `[1 sts]` and `2 more time` are read. `Repeat last rows`, with no number, isn't.
 - To a Repeat, a line is one row however many turns it has, and a cast-on line is a row too.
-- Words in front of a colon are a label even if they read like a Repeat or a printed count, so `Repeat last row 3 more times: k4` knits `k4` once.
+- A label is refused for `Rep last` only as whole words, and for a printed count only in its square brackets. So `Prep last edge:` and `Row 3 (12 sts):` are labels.
 - A printed count can't stand on a line alone.
 - The limit on stitches names the first size that passes it. In a Repeat it gives both lines, as in `line 2 (line 3, time 19)`.
 - A word processor's line break or page break ends a row too, but only CR and LF count toward a line's number.

@@ -14,6 +14,8 @@ NUMBER = r"([0-9]+)"
 GRADES = r"(?<=[0-9]) ?\( ?[0-9]+(?: ?, ?[0-9]+)* ?\)"  # the " (24, 28)" of "20 (24, 28)"
 COUNT = f"([0-9]+(?:{GRADES})?)"
 TIMES = f"x ?{COUNT}"
+PRINTED_COUNT = rf"\[ ?{COUNT} ?sts? ?\]"
+REPEAT_LAST = "rep(?:eat)? last"
 NAME = r"(\w[\w-]*)"
 LETTER = r"[^\W\d_]"
 ROWS = f"(?<!{LETTER})rows(?!{LETTER})"
@@ -173,7 +175,7 @@ def _sizes(body):
 def _row_or_repeat(line, label, body, size):
     numbers = _row_numbers(label)
     body, count = _cut_count(body, size)
-    found = _match(f"rep(?:eat)? last (?:row|{COUNT} rows?) {COUNT} more times?", body)
+    found = _match(f"{REPEAT_LAST} (?:row|{COUNT} rows?) {COUNT} more times?", body)
     if not found:
         return Row(line, label, numbers, _phrases(body, size), count)
 
@@ -192,7 +194,7 @@ def _row_or_repeat(line, label, body, size):
 def _cut_count(body, size):
     """Returns a line without the printed count at its end, and that count or None."""
     rest, bracket, tail = body.rpartition("[")
-    found = _match(rf"\[ ?{COUNT} ?sts? ?\]", bracket + tail)
+    found = _match(PRINTED_COUNT, bracket + tail)
     if not found:
         return body, None
     return rest.strip(), Instruction(bracket + tail, "count", stitches=size.number(found[1]))
@@ -204,6 +206,10 @@ def _label(text):
         word = re.match(r"\W*([^\W\d]*\d*)", part)[1]
         if _run(word, Size()) or _match("pm|sm|rm|hold|rejoin|turn", word):
             raise NotationError(f'"{text}" can\'t be a label, since "{word}" begins an instruction')
+    if re.search(f"(?<!{LETTER}){REPEAT_LAST}(?!{LETTER})", text.lower()):
+        raise NotationError(f'"{text}" can\'t be a label, since it has a Repeat in it')
+    if re.search(PRINTED_COUNT, text.lower()):
+        raise NotationError(f'"{text}" can\'t be a label, since it has a printed count in it')
     return text
 
 
