@@ -624,3 +624,25 @@ test "a stray colon doesn't hide a Repeat or a printed count" with scenarios {
   )
   with_tool(() => expect_complaint(input, message))
 }
+
+test "names may be in any alphabet, and a size's is printed as written" with scenarios {
+  input = """
+    Sizes: เล็ก (बड\u{93c}ा, Be\u{301}be\u{301})
+    co 6 (8, 10)
+    hold 2 on İç, hold 1 on e\u{301}paule, k1, pm côté, k to end
+    p to m, rm, p1, rejoin épaule, p1, rejoin İç, p2 [6 (8, 10) sts]
+    """
+  with_tool(() => expect_report(input, 0, [
+    "Size เล็ก",
+    "The two checks agree to the end.",
+    "15 stitches made: 6 on the needles, 0 on holders, 9 worked into others, 0 finished off.",
+    "",
+    "Size बड\u{93c}ा",
+    "The two checks agree to the end.",
+    "21 stitches made: 8 on the needles, 0 on holders, 13 worked into others, 0 finished off.",
+    "",
+    "Size Be\u{301}be\u{301}",
+    "The two checks agree to the end.",
+    "27 stitches made: 10 on the needles, 0 on holders, 17 worked into others, 0 finished off.",
+  ]))
+}
