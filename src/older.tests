@@ -1,4 +1,5 @@
 // These tests call the real Python, in its sandbox.
+import unicode
 import ./moves { Few, Move }
 import ./pattern { Action, Run }
 import ./tally { Spot }
@@ -324,6 +325,75 @@ test "sizes are named as written, in order" {
   expect sizes_in("co 4") == [none]
   expect sizes_in("# A hat\n\nSizes: S (m, L)\nco 4") == ["S", "m", "L"]
   expect sizes_in("SIZES :2XS(6-9 ,Bébé,K2 ).") == ["2XS", "6-9", "Bébé", "K2"]
+}
+
+table Syllable | text: Str {
+  latin        | "a"
+  french       | "É"
+  vietnamese   | "e\u{302}\u{323}"
+  turkish      | "İç"
+  greek        | "\u{1f71}"
+  cyrillic     | "Й"
+  hebrew       | "שָׁ"
+  arabic       | "أَ"
+  hindi        | "\u{95c}ा"
+  tamil        | "கொ"
+  thai         | "เล็"
+  khmer        | "ខ្មែ"
+  korean       | "목"
+  japanese     | "が"
+  adlam        | "\u{1e900}\u{1e944}"
+  digits       | "6-9"
+}
+
+type Word = List<Syllable> where 1 <= it.size <= 4
+
+fn spelled(word: Word) -> Text { word.map(syllable => syllable.text).join("") }
+
+fn ways_to_store(name: Str) -> List<Text> { [name, unicode.nfc(name), unicode.nfd(name)] }
+
+test "a name in any alphabet is read, and is the same however it's stored" (word: Word) {
+  for name in ways_to_store(spelled(word)) {
+    expect sizes_in("Sizes: {name} (M, 2{name})") == [name, "M", "2{name}"]
+    for same in ways_to_store(name) + [unicode.lower(name)] {
+      read = actions(
+        "pm {name}, hold 1 on {same}, hold to end on {same}\n(hold 1 more on {same}, rejoin {same}) x 1, pm {same}"
+      )
+      :place_marker(first) = read[0] else panic("it begins with a pm")
+      expect read[1..] == [
+        :hold(first, :times(1)),
+        :hold(first, :before_end(0)),
+        :end_row,
+        :hold_more(first, 1),
+        :rejoin(first),
+        :place_marker(first),
+        :end_row,
+      ]
+      expect unicode.nfc(first) == unicode.nfc(unicode.lower(name))
+      expect slip_in("Sizes: {name} ({same})")?.reason == "two sizes have the same name"
+    }
+  }
+}
+
+test "names that differ by an accent or a vowel sign are different" {
+  (one, other) = each(("cote", "co\u{302}te"), ("é", "e\u{300}"), ("कि", "की"), ("เลก", "เล็ก"))
+  read = actions("Sizes: {one} ({other})\npm {one}, pm {other}")
+  expect read[0] != read[1]
+}
+
+test "a dotted capital I names the same holder as an i" {
+  read = actions("rejoin İç, rejoin iç")
+  expect read[0] == read[1]
+}
+
+test "a name is shown with its accents joined to their letters, and its letters as written" {
+  expect actions("pm E\u{301}\u{f900}")[0] == :place_marker("é\u{f900}")
+}
+
+test "a name can't begin with an accent, or have a symbol" {
+  name = each("\u{301}a", "a\u{301}!", "a=\u{338}", "a€", "a\u{202e}")
+  line = each("Sizes: S ({name})", "pm {name}", "hold 1 on {name}", "rejoin {name}")
+  expect slip_in(line)?.line == 1
 }
 
 test "a pattern may have 2 to 20 sizes" {
