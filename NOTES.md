@@ -22,7 +22,9 @@
 
 ## Other rules
 - The whole pattern is read first, so a slip of notation, or too many repeats or rows, is reported before any mistake in the knitting. The line given is the first that any size can't read.
-- Sizes are written like a graded number, as `S (M, L)`, and may end with a full stop. `S, M, L` can't be read. Names that differ only in capitals are the same name, and their letters may be of any alphabet.
+- Sizes are written like a graded number, as `S (M, L)`, and may end with a full stop. `S, M, L` can't be read. Names that differ only in capitals are the same name.
+- A name can't begin with an accent, or have a zero-width joiner or non-joiner. Its letters are those that the build's Python knows, which for 3.11 is Unicode 14.
+- `İç` and `iç` are the same holder or marker, but different sizes. A holder or marker is printed as it was first spelled, in lower case and with its accents joined to their letters.
 - Singular and plural needn't fit the number, so `[1 sts]` and `2 more time` are read. `Repeat last rows`, with no number, isn't.
 - To a Repeat, a line is one row however many turns it has, and a cast-on line is a row too.
 - A label is refused for `Rep last` only as whole words, and for a printed count only in its square brackets. So `Prep last edge:` and `Row 3 (12 sts):` are labels.

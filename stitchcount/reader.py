@@ -1,5 +1,6 @@
 """Reads the pattern notation, which README.md describes."""
 import re
+import unicodedata
 from collections import deque
 from functools import cache
 from itertools import islice
@@ -16,11 +17,9 @@ COUNT = f"([0-9]+(?:{GRADES})?)"
 TIMES = f"x ?{COUNT}"
 PRINTED_COUNT = rf"\[ ?{COUNT} ?sts? ?\]"
 REPEAT_LAST = "rep(?:eat)? last"
-NAME = r"(\w[\w-]*)"
 LETTER = r"[^\W\d_]"
 ROWS = f"(?<!{LETTER})rows(?!{LETTER})"
 SIZES = f"(?<!{LETTER})sizes?(?!{LETTER})"
-SIZE_NAME = r"(?:[^\W_]|-)+"
 THROUGH = " ?(?:-|\N{EN DASH}|to) ?"
 
 
@@ -90,10 +89,18 @@ class Size:
         self.size_count = size_count
         self.lines = []
         self.rows_so_far = 0
+        self.spellings = {}
 
     def add(self, line):
         self.lines.append(line)
         self.rows_so_far += line.rows_added()
+
+    def spelling(self, name):
+        """Returns the one spelling for a holder's or marker's lower-case name: its first, with the accents joined."""
+        key = _decomposed(name).replace("İ".lower(), "i")
+        if key not in self.spellings:
+            self.spellings[key] = re.sub(r"\w[^\w-]+", lambda accented: unicodedata.normalize("NFC", accented[0]), name)
+        return self.spellings[key]
 
     def number(self, count):
         return _number(self.digits(count))
@@ -160,14 +167,24 @@ def _lines(text):
             yield number, line
 
 
+def _marks_in(text):
+    """Returns the accents and vowel signs in a text, since re has no class for them and doesn't count them as letters."""
+    return "" if text.isascii() else "".join(sorted({char for char in text if unicodedata.category(char)[0] == "M"}))
+
+
+def _decomposed(name):
+    return unicodedata.normalize("NFD", name)
+
+
 def _sizes(body):
-    if not re.fullmatch(rf"{SIZE_NAME} ?\( ?{SIZE_NAME}(?: ?, ?{SIZE_NAME})* ?\)", body):
+    size_name = rf"(?:[^\W_]|-)(?:[^\W_]|[{_marks_in(body)}-])*"
+    if not re.fullmatch(rf"{size_name} ?\( ?{size_name}(?: ?, ?{size_name})* ?\)", body):
         form = 'Write two or more names of letters, digits and hyphens, as in "S (M, L)"'
         raise NotationError(f'can\'t read the sizes "{body}". {form}')
-    names = re.findall(SIZE_NAME, body)
+    names = re.findall(size_name, body)
     if len(names) > MOST_SIZES:
         raise NotationError(f"a pattern may have {MOST_SIZES} sizes at most")
-    if len({name.casefold() for name in names}) < len(names):
+    if len({_decomposed(_decomposed(name).casefold()) for name in names}) < len(names):
         raise NotationError("two sizes have the same name")
     return [Size(name, index, len(names)) for index, name in enumerate(names)]
 
@@ -282,14 +299,15 @@ def _instruction(text, size):
         raise NotationError("an instruction is missing")
     if _match("sm|rm|turn", text):
         return Instruction(text, text.lower())
-    if found := _match(f"(pm|rejoin) {NAME}", text):
-        return Instruction(text, found[1], found[2])
-    if found := _match(f"hold {COUNT} on {NAME}", text):
-        return Instruction(text, "hold", found[2], reach=("times", size.number(found[1])))
-    if found := _match(f"hold {COUNT} more on {NAME}", text):
-        return Instruction(text, "hold more", found[2], reach=("times", size.number(found[1])))
-    if (found := _match(f"hold (to .*) on {NAME}", text)) and (reach := _reach(found[1], size)):
-        return Instruction(text, "hold", found[2], reach=reach)
+    name = rf"(\w[\w{_marks_in(text.lower())}-]*)"
+    if found := _match(f"(pm|rejoin) {name}", text):
+        return Instruction(text, found[1], size.spelling(found[2]))
+    if found := _match(f"hold {COUNT} on {name}", text):
+        return Instruction(text, "hold", size.spelling(found[2]), reach=("times", size.number(found[1])))
+    if found := _match(f"hold {COUNT} more on {name}", text):
+        return Instruction(text, "hold more", size.spelling(found[2]), reach=("times", size.number(found[1])))
+    if (found := _match(f"hold (to .*) on {name}", text)) and (reach := _reach(found[1], size)):
+        return Instruction(text, "hold", size.spelling(found[2]), reach=reach)
     if run := _run(text, size):
         return Instruction(text, "work", motif=(run,))
     found = _match("(.*?) ((?:to |x).*)", text)
