@@ -18,6 +18,7 @@ for rows in \
   'sl to end\nhold to end on a\nrejoin a, sl to end, k1' \
   "sl to end\nhold 1 on a, hold $((stitches - 1)) more on a, k1" \
   'sl1, hold to end on a\nhold 1 more on a, turn, k1' \
+  "hold 1 on f, hold 9 on a, hold 1 more on f, hold $((stitches - 12)) more on a, sl1, rejoin f, k9" \
   'sl to last 1, turn\nhold to end on a, turn, k2'
 do
   code=0

@@ -36,6 +36,7 @@ passes() {
 passes 'co 10000000\nsl to end\nhold to end on a, rejoin a, bo to end' 10,000,000
 passes 'co 10000000\nsl4, hold 5000000 on a, sl to end\nhold 5000000 more on a, rejoin a, bo 10000000' 10,000,000
 passes 'co 10002\nhold 1 on a, sl to end\nRows 1-10000: hold 1 more on a, sl to end [1 st]' 10,002
+passes 'co 10000000\nhold 1 on f, hold 4000000 on a, hold 1 more on f, sl1, hold 5999996 more on a, sl1, rejoin f, sl2' 10,000,000
 passes 'co 1000\nRows 1-9999: k to end' 10,000,000
 passes '(co 1, turn) x 10000' 10,000
 passes 'co 1\nRows 1-10000: k1' 10,001
