@@ -1,7 +1,7 @@
 # Notes
 
 ## Open questions
-- **Where on the holder does `hold 2 more` put its stitches?** The ticket doesn't say, so rule 4 decides. They go where they lie in the fabric: before the stitches that the holder has, after them, between them or on both sides. They needn't be next to those, so one holder may take from both edges of a piece.
+- **Should a label be read the same however its accents are stored?** `Côté:` is a label, but with separate accents it's refused, since `Co` begins an instruction. The ticket covers only names, and says that other patterns keep their exit codes, so this is left as it is.
 
 ## Rules that must always hold
 1. No stitch is lost or counted twice. Every stitch made is in exactly one place: on a needle, on a holder, worked into another stitch or finished off.
@@ -34,7 +34,7 @@
 - `bo 3` uses three stitches. The loop that a knitter would be left with counts as the first stitch of the next instruction.
 - Working, binding off or holding a stitch slips any markers in front of it, so `sm` is optional there. `co`, `yo` and `m1` don't.
 - A holder takes the markers between its stitches, and not those at its two ends. A held marker is compared by its holder alone, until it's rejoined.
-- `hold 2 more` takes only the markers between its own stitches, so one that lies between those and the holder's stays on the needles. If its stitches are on both sides of the holder's, a marker there stays with the stitch before it. So it does when a rejoin moves part of a holder.
+- If the stitches of a `hold 2 more` are on both sides of the holder's, a marker there stays with the stitch before it. So does a held marker when a rejoin moves just part of its holder.
 - A holder is in use from `hold`, even `hold 0`, until `rejoin`.
 - Held stitches keep their place in the fabric, between the stitches on either side. A `co`, `yo` or `m1` at that very place stays on the side that the knitting came from, but a turn, a `hold` and a `rejoin` each go past them. A turn doesn't if it leaves stitches on the right needle alone. A decrease across it comes after them.
 - `to m` works nothing if a marker is already at the left needle's tip, and nor does `to end` if only the right needle has stitches. A repeat that takes no stitches, as in `yo to end`, is refused even with no distance to go.

@@ -1,4 +1,5 @@
 # Reviews
+Bugs 1 to 3 below have since been fixed, and the owner has settled questions 1 to 6. README.md says what holds today.
 
 ## 2027-01-08, at 02c6b44
 ### Bug 1: `hold 2 more` breaks the fabric's order once the piece around the holder has moved
