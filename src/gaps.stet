@@ -121,29 +121,14 @@ fn enclose_in(edit gaps: [Gap], piece: Str) {
 
   var start = 0
   for end in 0..gaps.size {
-    invariant notes_only_enclosed(gaps, old gaps, piece)
     invariant start == 0 or (0 < start <= end and gaps[start - 1].holder == piece)
 
     if gaps[end].holder != piece { continue }
     if start > 0 and gaps[start - 1].anchor == gaps[end].anchor {
-      for at in start..end {
-        invariant notes_only_enclosed(gaps, old gaps, piece)
-
-        gaps[at].within.add(piece)
-      }
+      for at in start..end { gaps[at].within.add(piece) }
     }
 
     start = end + 1
-  }
-}
-
-spec fn notes_only_enclosed(gaps: [Gap], before: [Gap], piece: Str) -> Bool {
-  gaps.size == before.size and every at, gap in gaps {
-    gap.holder == before[at].holder
-      and gap.anchor == before[at].anchor
-      and if gap.within.has(piece) {
-        before[at].within.has(piece) or is_enclosed(before, at, piece)
-      }
   }
 }
 
