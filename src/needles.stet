@@ -263,13 +263,14 @@ fn Needles.reorder_holders_within(edit self, piece: Str) {
   claim @held(piece) == (old self).held(piece)
 
   carried = @gaps.holders_within(piece)
-  for name in carried {
+  names = @holders.keys()
+  for at, name in names {
     invariant @keeps_needles_and_markers_of(old self) and @keeps_other_holders(piece, old self)
     invariant every other: Text {
-      if other == piece or _rest.has(other) { @held(other) == (old self).held(other) }
+      if other == piece or names[at..].has(other) { @held(other) == (old self).held(other) }
     }
 
-    if name != piece and @holders.has(name) { @reorder(name, piece) }
+    if name != piece and carried.has(name) { @reorder(name, piece) }
   }
 }
 
