@@ -37,6 +37,7 @@
 - If the stitches of a `hold 2 more` are on both sides of the holder's, a marker there stays with the stitch before it. So does a held marker when a rejoin moves just part of its holder.
 - A holder is in use from `hold`, even `hold 0`, until `rejoin`.
 - Held stitches keep their place in the fabric, between the stitches on either side. A `co`, `yo` or `m1` at that very place stays on the side that the knitting came from, but a turn, a `hold` and a `rejoin` each go past them. A turn doesn't if it leaves stitches on the right needle alone. A decrease across it comes after them.
+- Held stitches that a rejoined piece takes along are no longer within any piece that it leaves behind.
 - `to m` works nothing if a marker is already at the left needle's tip, and nor does `to end` if only the right needle has stitches. A repeat that takes no stitches, as in `yo to end`, is refused even with no distance to go.
 - Brackets that go `to end` or `to m` may hold `k4` or `k2tog x 2`, but not `k2 x 2` or another `to`.
 - Every line turns the work, even with empty needles. To rejoin from the other side, add a `turn`.
