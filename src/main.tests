@@ -646,3 +646,161 @@ test "names may be in any alphabet, and a size's is printed as written" with sce
     "27 stitches made: 10 on the needles, 0 on holders, 17 worked into others, 0 finished off.",
   ]))
 }
+
+test "an increase between touching markers parts the two checkers" with scenarios {
+  input = """
+    co 9
+    k3, pm front, k3, pm back, k3
+    p3, sm, hold 3 on sleeve, p3
+    k to m, sm, m1, sm, k to end
+    """
+  with_tool(() => expect_report(input, 3, [
+    `Line 4, at "m1": the two checks disagree.`,
+    "",
+    "By stitches  O=nnn[back]=>  <=m[front]vvv=O",
+    "By counts          O=(3)=>  <=(1)[front][back](3)=O",
+    "Holder sleeve  |=vvv=|",
+    "Key: v k, n p, m m1, [name] marker, (9) nine stitches. The row starts at the right.",
+    "",
+    "               By stitches  By counts",
+    "Left needle    3            3",
+    "Right needle   4            4",
+    "Holder sleeve  3            3",
+    "Marker back    after 4      after 3    <- differs",
+    "Marker front   after 3      after 3",
+  ]))
+}
+
+test "a marker that's rejoined from the other side parts the two checkers" with scenarios {
+  input = """
+    co 3, pm mid, co 1
+    hold to end on front
+    rejoin front, k to end
+    """
+  with_tool(() => expect_report(input, 3, [
+    `Line 3, at "rejoin front": the two checks disagree.`,
+    "",
+    "By stitches  O=u[mid]uuu=>  <==O",
+    "By counts  O=(3)[mid](1)=>  <==O",
+    "Key: u co, [name] marker, (9) nine stitches. The row starts at the right.",
+    "",
+    "              By stitches  By counts",
+    "Left needle   4            4",
+    "Right needle  0            0",
+    "Marker mid    after 3      after 1    <- differs",
+  ]))
+}
+
+test "held stitches between the tips keep their order with those rejoined in the next row"
+    with scenarios {
+  input = """
+    co 6
+    p2, k2, kfb x 2
+    k4, hold 2 on front, hold 2 on edge
+    p4, rejoin front, k2
+    hold 6 more on edge [1 st]
+    """
+  with_tool(() => expect_report(input, 1, [
+    `Line 5, at "[1 st]": the printed count is wrong.`,
+    "By stitches: it says 1, but the needles have 0 stitches.",
+    "By counts: says 1, has 0.",
+    "",
+    "By stitches  O==>  <==O",
+    "By counts    O==>  <==O",
+    "Holder edge  |=vvnnnnnn=|",
+    "Key: v k, n p, [name] marker, (9) nine stitches. The row starts at the right.",
+    "",
+    "              By stitches  By counts",
+    "Left needle   0            0",
+    "Right needle  0            0",
+    "Holder edge   8            8",
+  ]))
+}
+
+test "a piece that's rejoined further along leaves the held stitches at its edges" with scenarios {
+  input = """
+    co 8
+    k1, p2, k2, kfb x 2, k1
+    sl1, hold 4 on neck, sl2, hold 2 more on neck, sl1
+    hold 2 on front, sl2, rejoin front, sl1
+    """
+  with_tool(() => expect_report(input, 1, [
+    `Line 4, at "end of row": this can't be knitted.`,
+    "By stitches: the row doesn't say to turn, and has 1 stitch left on the needle.",
+    "By counts: 1 left unworked.",
+    "",
+    "By stitches  O=v=>  <=vvv=O",
+    "By counts  O=(1)=>  <=(3)=O",
+    "Holder neck  |=nnyyyy=|",
+    "Key: v k, n p, y kfb, [name] marker, (9) nine stitches. The row starts at the right.",
+    "",
+    "              By stitches  By counts",
+    "Left needle   1            1",
+    "Right needle  3            3",
+    "Holder neck   6            6",
+  ]))
+}
+
+test "held stitches between the tips keep their order with those rejoined at once" with scenarios {
+  input = """
+    co 5
+    k1, p2, kfb, k1
+    sl1, hold 2 on edge, hold 2 on neck, rejoin edge, hold 3 more on neck [0 sts]
+    """
+  with_tool(() => expect_report(input, 1, [
+    `Line 3, at "[0 sts]": the printed count is wrong.`,
+    "By stitches: it says 0, but the needles have 1 stitch.",
+    "By counts: says 0, has 1.",
+    "",
+    "By stitches  O=v=>  <==O",
+    "By counts  O=(1)=>  <==O",
+    "Holder neck  |=yynnv=|",
+    "Key: v k, n p, y kfb, [name] marker, (9) nine stitches. The row starts at the right.",
+    "",
+    "              By stitches  By counts",
+    "Left needle   1            1",
+    "Right needle  0            0",
+    "Holder neck   5            5",
+  ]))
+}
+
+test "names that differ by a dotted capital I are two sizes, but one holder" with scenarios {
+  input = """
+    Sizes: İç (iç)
+    co 6 (7)
+    hold 1 on İç, pm CO\u{302}TE\u{301}, rejoin iç, (k1, p1) to end
+    """
+  with_tool(() => expect_report(input, 1, [
+    "Size İç",
+    "The two checks agree to the end.",
+    "12 stitches made: 6 on the needles, 0 on holders, 6 worked into others, 0 finished off.",
+    "",
+    "Size iç",
+    `Line 3, at "(k1, p1) to end": this can't be knitted.`,
+    "By stitches: a repeat of 2 doesn't go evenly into 7 stitches.",
+    "By counts: the repeat leaves 1 over.",
+    "",
+    "By stitches  O=uuuuuuu=>  <=[côté]=O",
+    "By counts        O=(7)=> [côté] <==O",
+    "Key: u co, [name] marker, (9) nine stitches. The row starts at the right.",
+    "",
+    "              By stitches  By counts",
+    "Left needle   7            7",
+    "Right needle  0            0",
+    "Marker côté   after 0      after 0",
+  ]))
+}
+
+test "a label can begin with Cô only if the accent is joined to its letter" with scenarios {
+  label = "Co\u{302}te\u{301}"
+  message = "line 3: \"{label}\" can't be a label, since \"Co\" begins an instruction"
+  with_tool(() => expect_complaint("co 4\nCôté: k4\n{label}: p4\n", message))
+}
+
+test "an empty pattern passes" with scenarios {
+  input = "# Nothing is knitted yet.\n\n"
+  with_tool(() => expect_report(input, 0, [
+    "The two checks agree to the end.",
+    "0 stitches made: 0 on the needles, 0 on holders, 0 worked into others, 0 finished off.",
+  ]))
+}

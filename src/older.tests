@@ -390,8 +390,8 @@ test "a name is shown with its accents joined to their letters, and its letters 
   expect actions("pm E\u{301}\u{f900}")[0] == :place_marker("é\u{f900}")
 }
 
-test "a name can't begin with an accent, or have a symbol" {
-  name = each("\u{301}a", "a\u{301}!", "a=\u{338}", "a€", "a\u{202e}")
+test "a name can't begin with an accent, or have a symbol, a joiner or a non-joiner" {
+  name = each("\u{301}a", "a\u{301}!", "a=\u{338}", "a€", "a\u{202e}", "a\u{200d}b", "a\u{200c}b")
   line = each("Sizes: S ({name})", "pm {name}", "hold 1 on {name}", "rejoin {name}")
   expect slip_in(line)?.line == 1
 }
