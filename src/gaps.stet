@@ -19,23 +19,23 @@ spec fn room_in(gaps: [Gap], holder: Str) -> Int {
   gaps.sum(gap => if gap.holder == holder { gap.size } else { 0 })
 }
 
-// True if any of a holder's gaps is within the piece on another.
-pub spec fn Gaps.lies_within(self, holder: Str, piece: Str) -> Bool {
-  has_within(@left, holder, piece) or has_within(@right, holder, piece)
+// True if any of a holder's gaps is within the piece on the holder `outer`.
+pub spec fn Gaps.lies_within(self, holder: Str, outer: Str) -> Bool {
+  has_within(@left, holder, outer) or has_within(@right, holder, outer)
 }
 
-spec fn has_within(gaps: [Gap], holder: Str, piece: Str) -> Bool {
+spec fn has_within(gaps: [Gap], holder: Str, outer: Str) -> Bool {
   any at, gap in gaps {
-    gap.holder == holder and (gap.within.has(piece) or is_enclosed(gaps, at, piece))
+    gap.holder == holder and (gap.within.has(outer) or is_enclosed(gaps, at, outer))
   }
 }
 
-spec fn is_enclosed(gaps: [Gap], at: Int, piece: Str) -> Bool {
+spec fn is_enclosed(gaps: [Gap], at: Int, outer: Str) -> Bool {
   any start, first in gaps {
     any end, last in gaps {
       start < at < end
-        and first.holder == piece
-        and last.holder == piece
+        and first.holder == outer
+        and last.holder == outer
         and first.anchor == last.anchor
     }
   }
@@ -44,6 +44,10 @@ spec fn is_enclosed(gaps: [Gap], at: Int, piece: Str) -> Bool {
 fn anchor_at_tip(needle: [Item]) -> Size? {
   some(:stitch(stitch)) = needle.last_where(item => item is :stitch(_)) else return none
   stitch.number
+}
+
+fn is_anchor(item: Item, anchor: Size?) -> Bool {
+  item is :stitch(stitch) and stitch.number == anchor
 }
 
 // Moves the gaps that are between the tips from one needle to the other.
@@ -103,81 +107,107 @@ pub fn Gaps.open(edit self, holder: Str, start: Size, left: [Item], right: [Item
 }
 
 // Notes the gaps that lie between two of a holder's, with no stitch of the needles in between.
-pub fn Gaps.enclose(edit self, piece: Str) {
+fn Gaps.enclose(edit self, outer: Str) {
   claim every name: Text { @room_for(name) == (old self).room_for(name) }
   claim every name: Text {
-    if @lies_within(name, piece) { (old self).lies_within(name, piece) }
+    if @lies_within(name, outer) { (old self).lies_within(name, outer) }
   }
 
-  enclose_in(edit @left, piece)
-  enclose_in(edit @right, piece)
+  enclose_in(edit @left, outer)
+  enclose_in(edit @right, outer)
 }
 
-fn enclose_in(edit gaps: [Gap], piece: Str) {
+fn enclose_in(edit gaps: [Gap], outer: Str) {
   claim every name: Text { room_in(gaps, name) == room_in(old gaps, name) }
   claim every name: Text {
-    if has_within(gaps, name, piece) { has_within(old gaps, name, piece) }
+    if has_within(gaps, name, outer) { has_within(old gaps, name, outer) }
   }
 
   var start = 0
   for end in 0..gaps.size {
-    invariant start == 0 or (0 < start <= end and gaps[start - 1].holder == piece)
+    invariant start == 0 or (0 < start <= end and gaps[start - 1].holder == outer)
 
-    if gaps[end].holder != piece { continue }
+    if gaps[end].holder != outer { continue }
     if start > 0 and gaps[start - 1].anchor == gaps[end].anchor {
-      for at in start..end { gaps[at].within.add(piece) }
+      for at in start..end { gaps[at].within.add(outer) }
     }
 
     start = end + 1
   }
 }
 
-pub fn Gaps.holders_within(self, piece: Str) -> Set<Text> {
-  claim every name in result { @lies_within(name, piece) }
+// A holder whose piece is on its way back to the needles, and the holders that have stitches
+// within that piece, which are `carried` along. Only `begin_rejoin` makes one, `reorder` needs one,
+// and `close` has to use it up, so the three can only be called in that order.
+pub unique type Rejoin { pub readonly holder: Str, pub readonly carried: Set<Text> } must finish
+
+pub fn Gaps.begin_rejoin(edit self, holder: Str) -> Rejoin {
+  claim result.holder == holder
+  claim every name in result.carried { (old self).lies_within(name, holder) }
+  claim every name: Text { @room_for(name) == (old self).room_for(name) }
+
+  // The stitches that parted its gaps may have left the needles since it was held.
+  @enclose(holder)
+  Rejoin { holder, carried: @holders_within(holder) }
+}
+
+fn Gaps.holders_within(self, outer: Str) -> Set<Text> {
+  claim every name in result { @lies_within(name, outer) }
 
   var holders = Set<Text>()
   for gap in @left {
-    if gap.within.has(piece) { holders.add(gap.holder) }
+    if gap.within.has(outer) { holders.add(gap.holder) }
   }
 
   for gap in @right {
-    if gap.within.has(piece) { holders.add(gap.holder) }
+    if gap.within.has(outer) { holders.add(gap.holder) }
   }
 
   holders
 }
 
-// True if the gap will be between the tips once the holder `piece` has been brought there.
-fn Gap.comes_to_tip(self, piece: Str, tip: Size?) -> Bool {
-  @anchor == tip or @holder == piece or @within.has(piece)
+// True if the gap will be between the tips once the rejoined piece has been brought there.
+fn Gap.comes_to_tip(self, rejoin: Rejoin, tip: Size?) -> Bool {
+  @anchor == tip or @holder == rejoin.holder or @within.has(rejoin.holder)
 }
 
-// Brings a piece's gaps, and those within it, to their needle's tip. They're then no longer within
-// any piece that wasn't `carried` along.
-fn gather(edit gaps: List<Gap>, piece: Str, carried: Set<Text>, tip: Size?) {
+// Brings the rejoined piece's gaps, and those within it, to their needle's tip. They're then no
+// longer within any piece that wasn't carried along.
+fn gather(edit gaps: List<Gap>, rejoin: Rejoin, tip: Size?) {
   claim every name: Text { room_in(gaps, name) == room_in(old gaps, name) }
 
-  gaps.sort_by(gap => gap.comes_to_tip(piece, tip))
+  gaps.sort_by(gap => gap.comes_to_tip(rejoin, tip))
   for edit gap in gaps {
-    if gap.comes_to_tip(piece, tip) { gap.anchor = tip }
-    if gap.within.has(piece) { gap.within.retain(other => carried.has(other)) }
+    if gap.comes_to_tip(rejoin, tip) { gap.anchor = tip }
+    if gap.within.has(rejoin.holder) { gap.within.retain(other => rejoin.carried.has(other)) }
   }
 }
 
-// Puts a holder's items in the order that its gaps will have once `piece` is rejoined, which may
-// take some of them past others. The items lie as they would on the left needle.
-pub fn Gaps.reorder(self, holder: Str, edit held: [Item], piece: Str, left: [Item], right: [Item]) {
+// Puts a holder's items in the order that its gaps will have after the rejoin, which may take some
+// of them past others. The items lie as they would on the left needle.
+pub fn Gaps.reorder(
+  self,
+  holder: Str,
+  edit held: [Item],
+  rejoin: Rejoin,
+  left: [Item],
+  right: [Item],
+) {
   proved require @room_for(holder) == held.size
   claim is_permutation(held, old held)
 
-  gather_items(edit held, holder, @left, piece, anchor_at_tip(left))
+  gather_items(edit held, holder, @left, rejoin, anchor_at_tip(left))
+
+  // The right needle's knob is at the row's other end, so its gaps run the other way. The items are
+  // turned to match those, and then turned back.
   held.reverse()
-  gather_items(edit held, holder, @right, piece, anchor_at_tip(right))
+  gather_items(edit held, holder, @right, rejoin, anchor_at_tip(right))
   held.reverse()
 }
 
-// Moves the items that fill one needle's gaps, which come first, as `gather` moves those gaps.
-fn gather_items(edit held: [Item], holder: Str, gaps: [Gap], piece: Str, tip: Size?) {
+// Moves the items that fill one needle's gaps as `gather` moves those gaps. The items have to run
+// from that needle's knob.
+fn gather_items(edit held: [Item], holder: Str, gaps: [Gap], rejoin: Rejoin, tip: Size?) {
   proved require room_in(gaps, holder) <= held.size
   claim is_permutation(held, old held)
 
@@ -186,7 +216,7 @@ fn gather_items(edit held: [Item], holder: Str, gaps: [Gap], piece: Str, tip: Si
     invariant 0 <= staying <= end and end == room_in(gaps[..at], holder)
 
     if gap.holder != holder { continue }
-    if not gap.comes_to_tip(piece, tip) {
+    if not gap.comes_to_tip(rejoin, tip) {
       held[staying..end + gap.size].rotate_left(end - staying)
       staying += gap.size
     }
@@ -195,23 +225,20 @@ fn gather_items(edit held: [Item], holder: Str, gaps: [Gap], piece: Str, tip: Si
   }
 }
 
-fn is_anchor(item: Item, anchor: Size?) -> Bool {
-  item is :stitch(stitch) and stitch.number == anchor
-}
-
-// Forgets a holder, whose items are now on the left needle from the index `start`. Other holders'
-// gaps that were within it, or between the tips, keep their places among those items.
-pub fn Gaps.close(edit self, holder: Str, start: Size, left: [Item], right: [Item]) {
-  proved require start + @room_for(holder) == left.size
+// Ends a rejoin, and forgets its holder, whose items are now on the left needle from the index
+// `start`. Other holders' gaps that were within it, or between the tips, keep their places among
+// those items.
+pub fn Gaps.close(edit self, take rejoin: Rejoin, start: Size, left: [Item], right: [Item]) {
+  proved require start + @room_for(rejoin.holder) == left.size
   claim every name: Text {
-    @room_for(name) == if name == holder { 0 } else { (old self).room_for(name) }
+    @room_for(name) == if name == old rejoin.holder { 0 } else { (old self).room_for(name) }
   }
 
-  carried = @holders_within(holder)
   between_tips = anchor_at_tip(left[..start])
-  gather(edit @left, holder, carried, between_tips)
-  gather(edit @right, holder, carried, anchor_at_tip(right))
+  gather(edit @left, rejoin, between_tips)
+  gather(edit @right, rejoin, anchor_at_tip(right))
   cross(edit @right, right, edit @left, left[..start])
+  Rejoin { holder, .. } = take rejoin
   var end = start
   spec before = @left
   for at, edit gap in @left {

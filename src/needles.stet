@@ -1,6 +1,6 @@
 // The knitting itself: every stitch that has been made, and the moves that hands can make with
 // them.
-import ./gaps { Gaps, is_merge_of }
+import ./gaps { Gaps, Rejoin, is_merge_of }
 import ./pattern { Kind }
 
 // The most stitches that a pattern may make. This limit is the magazine's.
@@ -168,13 +168,13 @@ pub spec fn Needles.has_held_more(self, name: Str, before: Needles) -> Bool {
     and piece.last() is not some(:marker(_))
 }
 
-// True if each holder but `piece` has the items that it had, and in the same order unless some of
-// them lay within that piece.
-pub spec fn Needles.keeps_other_holders(self, piece: Str, before: Needles) -> Bool {
+// True if each holder but `rejoined` has the items that it had, and in the same order unless some
+// of them lay within that one's piece.
+pub spec fn Needles.keeps_other_holders(self, rejoined: Str, before: Needles) -> Bool {
   every name: Text {
-    name == piece
+    name == rejoined
       or @held(name) == before.held(name)
-      or (before.gaps.lies_within(name, piece)
+      or (before.gaps.lies_within(name, rejoined)
         and @held(name) is some(has)
         and before.held(name) is some(had)
         and is_permutation(has, had))
@@ -228,9 +228,8 @@ pub fn Needles.hold_more(edit self, name: Str, start: Size) {
     @places_of_marker(marker) == (old self).places_of_marker(marker)
   }
 
-  var holder = @holders.swap_remove(name) else panic("there's no such holder")
-  if holder.was_turned != @is_turned { holder.items.reverse() }
-  items = @gaps.merge(name, holder.items, @left[start..])
+  had = take_held(edit @holders, name, @is_turned)
+  items = @gaps.merge(name, had, @left[start..])
   @gaps.open(name, start, @left, @right)
   @left.truncate(start)
   @holders[name] = Holder { items, was_turned: @is_turned }
@@ -247,30 +246,29 @@ pub fn Needles.rejoin(edit self, name: Str) {
     @places_of_marker(marker) == (old self).places_of_marker(marker)
   }
 
-  @gaps.enclose(name)
-  @reorder_holders_within(name)
-  var holder = @holders.swap_remove(name) else panic("there's no such holder")
-  if holder.was_turned != @is_turned { holder.items.reverse() }
+  rejoin = @gaps.begin_rejoin(name)
+  @reorder_carried(rejoin)
   start = @left.size
-  @left.append(take holder.items)
-  @gaps.close(name, start, @left, @right)
+  @left.append(take_held(edit @holders, name, @is_turned))
+  @gaps.close(rejoin, start, @left, @right)
 }
 
-// Gives the other holders the order that the fabric will have once `piece` is rejoined.
-fn Needles.reorder_holders_within(edit self, piece: Str) {
+// Gives the other holders the order that the fabric will have after the rejoin.
+fn Needles.reorder_carried(edit self, rejoin: Rejoin) {
+  proved require every name in rejoin.carried { @gaps.lies_within(name, rejoin.holder) }
   claim never panics
-  claim @keeps_needles_and_markers_of(old self) and @keeps_other_holders(piece, old self)
-  claim @held(piece) == (old self).held(piece)
+  claim @keeps_needles_and_markers_of(old self) and @keeps_other_holders(rejoin.holder, old self)
+  claim @held(rejoin.holder) == (old self).held(rejoin.holder)
 
-  carried = @gaps.holders_within(piece)
   names = @holders.keys()
   for at, name in names {
-    invariant @keeps_needles_and_markers_of(old self) and @keeps_other_holders(piece, old self)
+    invariant @keeps_needles_and_markers_of(old self)
+    invariant @keeps_other_holders(rejoin.holder, old self)
     invariant every other: Text {
-      if other == piece or names[at..].has(other) { @held(other) == (old self).held(other) }
+      if other == rejoin.holder or names[at..].has(other) { @held(other) == (old self).held(other) }
     }
 
-    if name != piece and carried.has(name) { @reorder(name, piece) }
+    if name != rejoin.holder and rejoin.carried.has(name) { @reorder(name, rejoin) }
   }
 }
 
@@ -282,17 +280,24 @@ spec fn Needles.keeps_needles_and_markers_of(self, before: Needles) -> Bool {
     and every name: Text { @places_of_marker(name) == before.places_of_marker(name) }
 }
 
-fn Needles.reorder(edit self, name: Str, piece: Str) {
+fn Needles.reorder(edit self, name: Str, rejoin: Rejoin) {
   proved require @holders.has(name)
   claim never panics
   claim @keeps_needles_and_markers_of(old self)
   claim @held(name) is some(has) and (old self).held(name) is some(had) and is_permutation(has, had)
   claim every other: Text { other == name or @held(other) == (old self).held(other) }
 
-  var holder = @holders.swap_remove(name) else panic("there's no such holder")
-  if holder.was_turned != @is_turned { holder.items.reverse() }
-  @gaps.reorder(name, edit holder.items, piece, @left, @right)
-  @holders[name] = Holder { items: take holder.items, was_turned: @is_turned }
+  var items = take_held(edit @holders, name, @is_turned)
+  @gaps.reorder(name, edit items, rejoin, @left, @right)
+  @holders[name] = Holder { items, was_turned: @is_turned }
+}
+
+// Removes a holder, and returns its items as they would lie on the left needle. This can't be a
+// method, since the stitches are in no place until the caller has put them somewhere.
+fn take_held(edit holders: Map<Text, Holder>, name: Str, is_turned: Bool) -> List<Item> {
+  var holder = holders.swap_remove(name) else panic("there's no such holder")
+  if holder.was_turned != is_turned { holder.items.reverse() }
+  take holder.items
 }
 
 // Returns the marker at the left needle's tip.
