@@ -1,5 +1,6 @@
 // Where held stitches lie in the fabric. The row closes up on the needles when they leave it, so
-// the needles can't say.
+// the needles can't say. A piece is a part of the fabric, such as a front, that's held and rejoined
+// as one.
 import ./needles { Item, copies, marker_copies, stitch_count }
 
 // A place in the row for `size` of a holder's items. Its anchor is the number of the nearest stitch

@@ -40,9 +40,9 @@ fn hold_pair(edit panels: [Panel], step: Step) -> Text {
 fn move_panel(edit panels: List<Panel>, step: Step) -> Text {
   if step.is_wrong_side { panels.reverse() }
   panel = panels.remove(step.from)
-  rows = "sl{width(panels[..step.from])}, hold {width([panel]) - step.later} on piece, "
-    + "hold {step.later} more on piece, turn\nsl to end\n"
-    + "sl{width(panels[..step.to])}, rejoin piece, sl to end\n"
+  rows = "sl{width(panels[..step.from])}, hold {width([panel]) - step.later} on panel, "
+    + "hold {step.later} more on panel, turn\nsl to end\n"
+    + "sl{width(panels[..step.to])}, rejoin panel, sl to end\n"
   panels.insert(step.to, panel)
   if step.is_wrong_side { panels.reverse() }
   if step.is_wrong_side { "sl to end\n{rows}" } else { "{rows}sl to end\n" }

@@ -86,11 +86,11 @@ pub fn follow(edit knitting: Needles, action: Action) {
       and markers_in(knitting.left) == markers_in(old knitting.left)
   }
 
-  // A piece leaves nothing on the needles for the next one to meet.
-  claim if ends_piece(old knitting, action) { knitting.row().is_empty() }
+  // A row that ends on bare needles leaves no marker there for the next cast-on to meet.
+  claim if ends_bare_row(old knitting, action) { knitting.row().is_empty() }
 
   // Otherwise a turn reverses the row. It reverses every holder, and the needles change hands.
-  claim if succeeds and action is :turn | :end_row and not ends_piece(old knitting, action) {
+  claim if succeeds and action is :turn | :end_row and not ends_bare_row(old knitting, action) {
     knitting.row() == (old knitting).row().reversed()
   }
 
@@ -133,7 +133,7 @@ pub fn follow(edit knitting: Needles, action: Action) {
       or knitting.held(name) == (old knitting).held(name)
   }
 
-  // A marker is in the knitting from when it's placed until `rm` or its piece's end removes it.
+  // A marker is in the knitting from when it's placed until `rm` or a bare row's end removes it.
   claim every name: Text {
     knitting.places_of_marker(name)
       == (old knitting).places_of_marker(name)
@@ -302,13 +302,13 @@ spec fn markers_added(knitting: Needles, action: Action, name: Str) -> Int {
   match action {
     :place_marker(placed) => Int(placed == name)
     :remove_marker => -Int(knitting.next_marker() == name)
-    :end_row if ends_piece(knitting, action) => -marker_copies(knitting.row(), name)
+    :end_row if ends_bare_row(knitting, action) => -marker_copies(knitting.row(), name)
     else => 0
   }
 }
 
 // True if a row ends without "turn", and with no stitch on either needle.
-spec fn ends_piece(knitting: Needles, action: Action) -> Bool {
+spec fn ends_bare_row(knitting: Needles, action: Action) -> Bool {
   action is :end_row and stitches_in_row(knitting) == 0
 }
 

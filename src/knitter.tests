@@ -179,7 +179,7 @@ test "after any turn, a new stitch lies beside the left needle's next" (
 
 fn place_of(stitch: Size, knitting: Needles) -> Size {
   fabric = Model.of(knitting).fabric
-  fabric.find_where(piece => piece is :stitch(number, _) and number == stitch)
+  fabric.find_where(entry => entry is :stitch(number, _) and number == stitch)
     else panic("it's in the fabric")
 }
 

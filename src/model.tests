@@ -7,19 +7,20 @@ import ./needles { Item, Needles, Worked }
 import ./pattern { Action, Kind, Reach }
 import ./tally { Spot, Tally }
 
-pub type Piece = stitch(number: Size, kind: Kind) | marker(Text)
+// One stitch or marker.
+pub type Entry = stitch(number: Size, kind: Kind) | marker(Text)
 
-// The row and the holders are in knitting order. The pieces before `tips` are on the right needle.
-// The fabric has the row's stitches and all that's held, in order, and its first `passed` pieces
-// are behind the tips. `within` pairs each held piece with any other holder that it would move
+// The row and the holders are in knitting order. The entries before `tips` are on the right needle.
+// The fabric has the row's stitches and all that's held, in order, and its first `passed` entries
+// are behind the tips. `within` pairs each held entry with any other holder that it would move
 // with.
 pub data Model {
-  row: List<Piece> = [],
+  row: List<Entry> = [],
   tips: Size = 0,
-  holders: Map<Text, List<Piece>> = Map(),
-  fabric: List<Piece> = [],
+  holders: Map<Text, List<Entry>> = Map(),
+  fabric: List<Entry> = [],
   passed: Size = 0,
-  within: Set<(Piece, Text)> = Set(),
+  within: Set<(Entry, Text)> = Set(),
   made: Size = 0,
   worked: List<Worked> = [],
   finished: List<Size> = [],
@@ -28,31 +29,31 @@ pub data Model {
 // The real knitting in the model's terms. This is only for comparing the two.
 pub fn Model.of(knitting: Needles) -> Model {
   model = Model {
-    row: pieces(knitting.right + knitting.left.reversed()),
+    row: entries(knitting.right + knitting.left.reversed()),
     tips: knitting.right.size,
     holders: Map.of(knitting.holders.keys(), name => {
       items = knitting.held(name) else panic("the name is a holder's")
-      (name, pieces(items.reversed()))
+      (name, entries(items.reversed()))
     }),
     made: knitting.made,
     worked: knitting.worked,
     finished: knitting.finished,
   }
 
-  var unplaced = copy model.holders, within = Set<(Piece, Text)>()
+  var unplaced = copy model.holders, within = Set<(Entry, Text)>()
   behind = filled(slots(knitting.right, knitting.gaps.right), edit unplaced, edit within)
   ahead = filled(slots(knitting.left, knitting.gaps.left).reversed(), edit unplaced, edit within)
   Model { ..model, fabric: behind + ahead, passed: behind.size, within }
 }
 
-type Slot = live(Piece) | held(Gap)
+type Slot = live(Entry) | held(Gap)
 
 // A needle's stitches and gaps, from its knob.
 fn slots(needle: [Item], gaps: [Gap]) -> List<Slot> {
   var found = anchored(gaps, none)
-  for piece in pieces(needle) {
-    :stitch(number, _) = piece else continue
-    found.push(:live(piece))
+  for entry in entries(needle) {
+    :stitch(number, _) = entry else continue
+    found.push(:live(entry))
     found.append(anchored(gaps, number))
   }
 
@@ -65,17 +66,17 @@ fn anchored(gaps: [Gap], anchor: Size?) -> List<Slot> {
 
 fn filled(
   row: [Slot],
-  edit holders: Map<Text, List<Piece>>,
-  edit within: Set<(Piece, Text)>,
-) -> List<Piece> {
-  var fabric = List<Piece>()
+  edit holders: Map<Text, List<Entry>>,
+  edit within: Set<(Entry, Text)>,
+) -> List<Entry> {
+  var fabric = List<Entry>()
   for slot in row {
     match slot {
-      :live(piece) => fabric.push(piece)
+      :live(entry) => fabric.push(entry)
       :held(gap) => for _ in 0..gap.size {
-        piece = holders[gap.holder].remove(0)
-        for other in gap.within { within.add((piece, other)) }
-        fabric.push(piece)
+        entry = holders[gap.holder].remove(0)
+        for other in gap.within { within.add((entry, other)) }
+        fabric.push(entry)
       }
     }
   }
@@ -83,10 +84,10 @@ fn filled(
   fabric
 }
 
-fn pieces(items: [Item]) -> List<Piece> {
+fn entries(items: [Item]) -> List<Entry> {
   items.map(item => match item {
-    :stitch(stitch) => Piece.stitch(stitch.number, stitch.kind)
-    :marker(name) => Piece.marker(name.value)
+    :stitch(stitch) => Entry.stitch(stitch.number, stitch.kind)
+    :marker(name) => Entry.marker(name.value)
   })
 }
 
@@ -99,7 +100,7 @@ table takes_and_gives(kind: Kind) -> (Int, Int) {
   :bo                      => (1, 0)
 }
 
-fn stitches(part: [Piece]) -> Size { part.count(piece => piece is :stitch(_, _)) }
+fn stitches(part: [Entry]) -> Size { part.count(entry => entry is :stitch(_, _)) }
 
 pub fn Model.follow(edit self, action: Action) -> Refusal? {
   @obey(action) catch refusal { return refusal }
@@ -128,19 +129,19 @@ fn Model.obey(edit self, action: Action) {
       if not @holders.has(name) { fail Refusal.no_holder(name) }
       added = @take_off(count)
       held = @holders[name] + added
-      @holders[name] = @fabric.filter(piece => held.has(piece))
+      @holders[name] = @fabric.filter(entry => held.has(entry))
       @enclose(name, held)
     }
     :rejoin(name) => {
       held = @holders.swap_remove(name) else fail Refusal.no_holder(name)
       @enclose(name, held)
-      carried = @fabric.filter(piece => @within.has((piece, name)))
+      carried = @fabric.filter(entry => @within.has((entry, name)))
       @row.replace_range(@tips, @tips, held)
       @bring_to_tips(held, carried)
-      for _, edit waiting in @holders { waiting = @fabric.filter(piece => waiting.has(piece)) }
-      moved = @holders.keys().filter(other => @holders[other].any(piece => carried.has(piece)))
-      @within.retain(((piece, _)) => not held.has(piece))
-      @within.retain(((piece, other)) => moved.has(other) or not carried.has(piece))
+      for _, edit waiting in @holders { waiting = @fabric.filter(entry => waiting.has(entry)) }
+      moved = @holders.keys().filter(other => @holders[other].any(entry => carried.has(entry)))
+      @within.retain(((entry, _)) => not held.has(entry))
+      @within.retain(((entry, other)) => moved.has(other) or not carried.has(entry))
     }
     :place_marker(name) => {
       if @tally().markers.has(name) { fail Refusal.marker_in_use(name) }
@@ -175,7 +176,7 @@ fn Model.repeats(self, reach: Reach, width: Size) -> Size {
       stitches(ahead) - spare
     }
     :before_marker(spare) => {
-      distance = ahead.find_where(piece => piece is :marker(_)) else fail Refusal.no_marker_ahead
+      distance = ahead.find_where(entry => entry is :marker(_)) else fail Refusal.no_marker_ahead
       if spare > distance { fail Refusal.too_few_before_marker(spare, distance) }
       distance - spare
     }
@@ -195,8 +196,8 @@ fn Model.refuse_if_bare(self, reach: Reach, kinds: [Kind]) {
 fn Model.work(edit self, kind: Kind) {
   (takes, gives) = takes_and_gives(kind)
   if takes > 0 { @pass_markers() }
-  for piece in @row[@tips..@tips + takes] {
-    if piece is :marker(name) { fail Refusal.marker_in_the_way(name) }
+  for entry in @row[@tips..@tips + takes] {
+    if entry is :marker(name) { fail Refusal.marker_in_the_way(name) }
   }
 
   if kind is :sl {
@@ -220,25 +221,25 @@ fn Model.work(edit self, kind: Kind) {
   }
 }
 
-fn Model.put(edit self, take piece: Piece) {
-  @row.insert(@tips, piece)
+fn Model.put(edit self, take entry: Entry) {
+  @row.insert(@tips, entry)
   @tips += 1
 }
 
-fn Model.put_in_fabric(edit self, take piece: Piece) {
-  @fabric.insert(@passed, piece)
+fn Model.put_in_fabric(edit self, take entry: Entry) {
+  @fabric.insert(@passed, entry)
   @passed += 1
 }
 
-fn Model.take_off(edit self, count: Size) -> List<Piece> {
+fn Model.take_off(edit self, count: Size) -> List<Entry> {
   if count > 0 { @pass_markers() }
-  var held = List<Piece>()
+  var held = List<Entry>()
   while stitches(held) < count { held.push(@hold_next()) }
   @pass_held()
   held
 }
 
-fn Model.hold_next(edit self) -> Piece {
+fn Model.hold_next(edit self) -> Entry {
   if @row[@tips] is :marker(_) {
     @put_in_fabric(@row[@tips])
   } else {
@@ -249,33 +250,33 @@ fn Model.hold_next(edit self) -> Piece {
   @row.remove(@tips)
 }
 
-fn Model.enclose(edit self, name: Str, held: [Piece]) {
-  for stretch in @fabric.split_where(piece => @row.has(piece)) {
-    first = stretch.find_where(piece => held.has(piece)) else continue
-    last = stretch.find_last_where(piece => held.has(piece)) else continue
-    for piece in stretch[first..last] {
-      if not held.has(piece) { @within.add((piece, name)) }
+fn Model.enclose(edit self, name: Str, held: [Entry]) {
+  for stretch in @fabric.split_where(entry => @row.has(entry)) {
+    first = stretch.find_where(entry => held.has(entry)) else continue
+    last = stretch.find_last_where(entry => held.has(entry)) else continue
+    for entry in stretch[first..last] {
+      if not held.has(entry) { @within.add((entry, name)) }
     }
   }
 }
 
-// Pieces move no further than it takes to get between the stitches at the two tips.
-fn Model.bring_to_tips(edit self, rejoined: [Piece], carried: [Piece]) {
+// Entries move no further than it takes to get between the stitches at the two tips.
+fn Model.bring_to_tips(edit self, rejoined: [Entry], carried: [Entry]) {
   moving = rejoined + carried
-  behind = @row[..@tips].last_where(piece => piece is :stitch(_, _))
-  ahead = @row[@tips + rejoined.size..].first_where(piece => piece is :stitch(_, _))
-  start = @fabric.find_where(piece => piece == behind).map(at => at + 1) else 0
-  end = @fabric.find_where(piece => piece == ahead) else @fabric.size
-  before = @fabric[..start].sorted_by(piece => moving.has(piece))
-  after = @fabric[end..].sorted_by(piece => not moving.has(piece))
-  @passed = before.count(piece => not moving.has(piece))
+  behind = @row[..@tips].last_where(entry => entry is :stitch(_, _))
+  ahead = @row[@tips + rejoined.size..].first_where(entry => entry is :stitch(_, _))
+  start = @fabric.find_where(entry => entry == behind).map(at => at + 1) else 0
+  end = @fabric.find_where(entry => entry == ahead) else @fabric.size
+  before = @fabric[..start].sorted_by(entry => moving.has(entry))
+  after = @fabric[end..].sorted_by(entry => not moving.has(entry))
+  @passed = before.count(entry => not moving.has(entry))
   @fabric = before + @fabric[start..end] + after
-  @fabric.retain(piece => piece is :stitch(_, _) or not rejoined.has(piece))
+  @fabric.retain(entry => entry is :stitch(_, _) or not rejoined.has(entry))
   @pass_held()
 }
 
 fn Model.pass_held(edit self) {
-  next = @row[@tips..].first_where(piece => piece is :stitch(_, _))
+  next = @row[@tips..].first_where(entry => entry is :stitch(_, _))
   while @fabric.get(@passed) != next { @passed += 1 }
 }
 
@@ -294,13 +295,13 @@ fn Model.turn(edit self) {
 
 pub fn Model.tally(self) -> Tally {
   var markers = Map<Text, Spot>()
-  for at, piece in @row {
-    if piece is :marker(name) { markers[name] = :in_row(stitches(@row[..at])) }
+  for at, entry in @row {
+    if entry is :marker(name) { markers[name] = :in_row(stitches(@row[..at])) }
   }
 
   for holder, held in @holders {
-    for piece in held {
-      if piece is :marker(name) { markers[name] = :on_holder(holder) }
+    for entry in held {
+      if entry is :marker(name) { markers[name] = :on_holder(holder) }
     }
   }
 

@@ -141,7 +141,7 @@ pub fn Needles.held(self, name: Str) -> List<Item>? {
   if holder.was_turned == @is_turned { holder.items } else { holder.items.reversed() }
 }
 
-// True if the holder `name` has a piece of the row from just past the tips, with a stitch at each
+// True if the holder `name` has a stretch of the row from just past the tips, with a stitch at each
 // end, and the rest of the row has closed up. Only markers have gone to the right needle.
 pub spec fn Needles.has_held(self, name: Str, before: Needles) -> Bool {
   holder = @holders.get(name) else return false
@@ -153,19 +153,19 @@ pub spec fn Needles.has_held(self, name: Str, before: Needles) -> Bool {
     and holder.items.last() is not some(:marker(_))
 }
 
-// The same for a holder that was in use, which has that piece merged with all that it had.
+// The same for a holder that was in use, which has that stretch merged with all that it had.
 pub spec fn Needles.has_held_more(self, name: Str, before: Needles) -> Bool {
   had = before.held(name) else return false
   has = @held(name) else return false
   end = before.left.size + before.right.size - @right.size
   if not (@left.size <= end <= before.left.size) { return false }
-  piece = before.left[@left.size..end]
-  is_merge_of(has, had, piece)
-    and before.row() == @right + piece.reversed() + @left.reversed()
+  added = before.left[@left.size..end]
+  is_merge_of(has, had, added)
+    and before.row() == @right + added.reversed() + @left.reversed()
     and before.right.is_prefix_of(@right)
     and stitch_count(@right) == stitch_count(before.right)
-    and piece.first() is not some(:marker(_))
-    and piece.last() is not some(:marker(_))
+    and added.first() is not some(:marker(_))
+    and added.last() is not some(:marker(_))
 }
 
 // True if each holder but `rejoined` has the items that it had, and in the same order unless some

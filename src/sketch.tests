@@ -1,5 +1,5 @@
-// What the drawing should show, worked out from the plain knitter a piece at a time.
-import ./model { Model, Piece }
+// What the drawing should show, worked out from the plain knitter an entry at a time.
+import ./model { Entry, Model }
 import ./pattern { Kind }
 import ./tally { Tally }
 
@@ -33,7 +33,7 @@ pub fn of(plain: Model, counts: Tally) -> List<Text> {
   text.add("Key: ")
   everything = plain.row + plain.holders.values().flat_map(held => held)
   for kind in Kind.all {
-    if everything.any(piece => piece is :stitch(_, made_by) and made_by == kind) {
+    if everything.any(entry => entry is :stitch(_, made_by) and made_by == kind) {
       text.add("{symbol(kind)} {kind.name}, ")
     }
   }
@@ -41,10 +41,10 @@ pub fn of(plain: Model, counts: Tally) -> List<Text> {
   unpadded(text + "[name] marker, (9) nine stitches. The row starts at the right.")
 }
 
-fn by_stitches(pieces: [Piece]) -> Text {
+fn by_stitches(entries: [Entry]) -> Text {
   var text = "", run = ""
-  for piece in reverse pieces {
-    match piece {
+  for entry in reverse entries {
+    match entry {
       :stitch(_, kind) => run.add(symbol(kind))
       :marker(name) => text.add("{shortened(replace(edit run, ""))}[{name}]")
     }
