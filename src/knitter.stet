@@ -46,14 +46,6 @@ pub fn follow(edit knitting: Needles, action: Action) {
   claim (fails Refusal.no_stitches)
     == (can_follow(old knitting, action) and lacks_knitting(old knitting, action))
 
-  // Otherwise, only a marker can keep a counted instruction from stitches that are there.
-  claim if action is :work(_, :times(_)) and (old knitting.left).all(item => item is :stitch(_)) {
-    succeeds
-      == (needed_by(action) <= old knitting.left.size
-        and not lacks_knitting(old knitting, action)
-        and not passes_limit(old knitting, action))
-  }
-
   // An instruction is refused as short exactly when it is.
   claim (fails Refusal.too_few(_, _)) == (needed_by(action) > stitch_count(old knitting.left))
   claim (fails Refusal.too_few_before_marker(_, _))
@@ -189,7 +181,7 @@ pub fn follow(edit knitting: Needles, action: Action) {
     :hold_more(holder, wanted) => {
       count = repeats(knitting.left, :times(wanted), 1)
       if not knitting.holders.has(holder) { fail Refusal.no_holder(holder) }
-      hold_more_stitches(edit knitting, holder, count)
+      hold_stitches(edit knitting, holder, count)
     }
     :rejoin(holder) => {
       if not knitting.holders.has(holder) { fail Refusal.no_holder(holder) }
@@ -475,23 +467,16 @@ fn work_motif(edit knitting: Needles, motif: [Run], times: Size) {
   }
 }
 
+// Moves the next stitches to a holder, which may be new or in use.
 fn hold_stitches(edit knitting: Needles, holder: Str, count: Size) {
-  proved require stitch_count(knitting.left) >= count and not knitting.holders.has(holder)
+  proved require stitch_count(knitting.left) >= count
   claim has_lost(knitting.left, old knitting.left, count)
-  claim knitting.has_held(holder, old knitting)
-  claim every name: Text {
-    knitting.places_of_marker(name) == (old knitting).places_of_marker(name)
-      and (name == holder or knitting.held(name) == (old knitting).held(name))
+  claim if (old knitting).holders.has(holder) {
+    knitting.has_held_more(holder, old knitting)
+  } else {
+    knitting.has_held(holder, old knitting)
   }
 
-  if count > 0 { knitting.slip_markers() }
-  knitting.hold(holder, start_of_last(knitting.left, count))
-}
-
-fn hold_more_stitches(edit knitting: Needles, holder: Str, count: Size) {
-  proved require stitch_count(knitting.left) >= count and knitting.holders.has(holder)
-  claim has_lost(knitting.left, old knitting.left, count)
-  claim knitting.has_held_more(holder, old knitting)
   claim knitting.stitches_on(holder) == (old knitting).stitches_on(holder) + count
   claim every name: Text {
     knitting.places_of_marker(name) == (old knitting).places_of_marker(name)
@@ -499,7 +484,12 @@ fn hold_more_stitches(edit knitting: Needles, holder: Str, count: Size) {
   }
 
   if count > 0 { knitting.slip_markers() }
-  knitting.hold_more(holder, start_of_last(knitting.left, count))
+  start = start_of_last(knitting.left, count)
+  if knitting.holders.has(holder) {
+    knitting.hold_more(holder, start)
+  } else {
+    knitting.hold(holder, start)
+  }
 }
 
 // Returns the index of the stitch that's `count` from the tip, so a marker beyond it is left out.

@@ -71,6 +71,8 @@ pub fn Needles.new() -> Needles { Needles {} }
 
 // True if neither needle has a stitch, whatever markers or holders there are.
 pub fn Needles.is_bare(self) -> Bool {
+  claim result == (stitch_count(@left) + stitch_count(@right) == 0)
+
   @left.all(item => item is :marker(_)) and @right.all(item => item is :marker(_))
 }
 
