@@ -416,40 +416,26 @@ fn work_motif(edit knitting: Needles, motif: [Run], times: Size) {
   // A motif of no stitches passes no limit, and so may be repeated billions of times.
   if motif.all(run => run.times == 0) { return }
 
-  // Each loop keeps the same five facts, though the prover could find some of them by itself.
   spec before = knitting.left
   for repeat in 0..times {
-    invariant has_lost(knitting.left, before, repeat * taken_by(motif))
-    invariant stitch_count(knitting.right)
-      == stitch_count(old knitting.right) + repeat * given_by(motif)
-    invariant knitting.made == old knitting.made + repeat * made_by(motif)
+    invariant has_worked(knitting, old knitting, motif, repeat, [])
     invariant repeats_are_clear(before, motif, repeat)
-    invariant knitting.keeps_order_of(old knitting)
 
     spec motif_start = repeat * taken_by(motif)
     for at, run in motif {
-      invariant has_lost(knitting.left, before, motif_start + taken_by(motif[..at]))
-      invariant stitch_count(knitting.right)
-        == stitch_count(old knitting.right) + repeat * given_by(motif) + given_by(motif[..at])
-      invariant knitting.made == old knitting.made + repeat * made_by(motif) + made_by(motif[..at])
+      invariant has_worked(knitting, old knitting, motif, repeat, motif[..at])
       invariant runs_are_clear(before, motif_start, motif, at)
-      invariant knitting.keeps_order_of(old knitting)
 
       spec run_start = motif_start + taken_by(motif[..at])
       for done in 0..run.times {
-        invariant has_lost(knitting.left, before, run_start + done * run.kind.takes)
-        invariant stitch_count(knitting.right)
-          == stitch_count(old knitting.right)
-            + repeat * given_by(motif)
-            + given_by(motif[..at])
-            + done * run.kind.gives
-        invariant knitting.made
-          == old knitting.made
-            + repeat * made_by(motif)
-            + made_by(motif[..at])
-            + done * run.kind.makes()
+        invariant has_worked(
+          knitting,
+          old knitting,
+          motif,
+          repeat,
+          motif[..at] + [Run { ..run, times: done }],
+        )
         invariant stitches_are_clear(before, run_start, run.kind, done)
-        invariant knitting.keeps_order_of(old knitting)
 
         proof needles.is_inside_still(
           before,
@@ -465,6 +451,21 @@ fn work_motif(edit knitting: Needles, motif: [Run], times: Size) {
       }
     }
   }
+}
+
+// True if the needles show the work of `times` whole repeats of a motif, and then of `partial`.
+spec fn has_worked(
+  knitting: Needles,
+  before: Needles,
+  motif: [Run],
+  times: Int,
+  partial: [Run],
+) -> Bool {
+  has_lost(knitting.left, before.left, times * taken_by(motif) + taken_by(partial))
+    and stitch_count(knitting.right)
+      == stitch_count(before.right) + times * given_by(motif) + given_by(partial)
+    and knitting.made == before.made + times * made_by(motif) + made_by(partial)
+    and knitting.keeps_order_of(before)
 }
 
 // Moves the next stitches to a holder, which may be new or in use.
