@@ -386,6 +386,11 @@ test "a dotted capital I names the same holder as an i" {
   expect read[0] == read[1]
 }
 
+test "ß and SS are the same size, but different holders" {
+  expect slip_in("Sizes: groß (GROSS)")?.reason == "two sizes have the same name"
+  expect actions("rejoin groß, rejoin GROSS")[..2] == [:rejoin("groß"), :rejoin("gross")]
+}
+
 test "a name is shown with its accents joined to their letters, and its letters as written" {
   expect actions("pm E\u{301}\u{f900}")[0] == :place_marker("é\u{f900}")
 }

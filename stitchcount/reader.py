@@ -1,10 +1,11 @@
 """Reads the pattern notation, which README.md describes."""
 import re
-import unicodedata
 from collections import deque
 from functools import cache
 from itertools import islice
 from typing import NamedTuple
+
+from . import names
 
 LARGEST_NUMBER = 2**32 - 1
 MOST_REPEATS = 10_000
@@ -80,27 +81,12 @@ class Repeat(NamedTuple):
                 yield row, number, (self.line, time)
 
 
-class Size:
-    """The rows and Repeats of one size. A pattern without "Sizes:" has one size, whose name is None."""
+class Grade:
+    """Picks one size's number from each graded count."""
 
-    def __init__(self, name=None, index=0, size_count=1):
-        self.name = name
+    def __init__(self, index, size_count):
         self.index = index
         self.size_count = size_count
-        self.lines = []
-        self.rows_so_far = 0
-        self.spellings = {}
-
-    def add(self, line):
-        self.lines.append(line)
-        self.rows_so_far += line.rows_added()
-
-    def spelling(self, name):
-        """Returns the one spelling for a holder's or marker's lower-case name: its first, with the accents joined."""
-        key = _decomposed(name).replace("İ".lower(), "i")
-        if key not in self.spellings:
-            self.spellings[key] = re.sub(r"\w[^\w-]+", lambda accented: unicodedata.normalize("NFC", accented[0]), name)
-        return self.spellings[key]
 
     def number(self, count):
         return _number(self.digits(count))
@@ -109,7 +95,7 @@ class Size:
         """Returns this size's part of a count such as "20" or "20 (24, 28)"."""
         if "(" not in count:
             return count
-        if not self.name:
+        if self is UNGRADED:
             raise NotationError(f'"{count}" is graded, but no "Sizes:" came before it')
         grades = re.findall(NUMBER, count)
         if len(grades) != self.size_count:
@@ -117,9 +103,27 @@ class Size:
         return grades[self.index]
 
 
+UNGRADED = Grade(index=0, size_count=1)
+
+
+class Size:
+    """The rows and Repeats of one size. A pattern without "Sizes:" has one size, whose name is None."""
+
+    def __init__(self, name, grade):
+        self.name = name
+        self.grade = grade
+        self.lines = []
+        self.rows_so_far = 0
+
+    def add(self, line):
+        self.lines.append(line)
+        self.rows_so_far += line.rows_added()
+
+
 def read(text):
     """Returns a pattern's sizes, or raises NotationError for the first line that any of them can't read."""
-    sizes = [Size()]
+    sizes = [Size(None, UNGRADED)]
+    spellings = names.Spellings()
     for number, line in _lines(text.removeprefix("\ufeff")):
         line = " ".join(line.partition("#")[0].split())
         if not line:
@@ -136,7 +140,7 @@ def read(text):
                 raise NotationError(f'"{label}" can\'t be a label, since every size knits every row')
             else:
                 for size in sizes:
-                    size.add(_row_or_repeat(number, label, body, size))
+                    size.add(_row_or_repeat(number, label, body, size, spellings))
         except NotationError as error:
             raise NotationError(error.reason, number) from None
     return sizes
@@ -167,38 +171,29 @@ def _lines(text):
             yield number, line
 
 
-def _marks_in(text):
-    """Returns the accents and vowel signs in a text, since re has no class for them and doesn't count them as letters."""
-    return "" if text.isascii() else "".join(sorted({char for char in text if unicodedata.category(char)[0] == "M"}))
-
-
-def _decomposed(name):
-    return unicodedata.normalize("NFD", name)
-
-
 def _sizes(body):
-    size_name = rf"(?:[^\W_]|-)(?:[^\W_]|[{_marks_in(body)}-])*"
-    if not re.fullmatch(rf"{size_name} ?\( ?{size_name}(?: ?, ?{size_name})* ?\)", body):
+    name = names.size_form(body)
+    if not re.fullmatch(rf"{name} ?\( ?{name}(?: ?, ?{name})* ?\)", body):
         form = 'Write two or more names of letters, digits and hyphens, as in "S (M, L)"'
         raise NotationError(f'can\'t read the sizes "{body}". {form}')
-    names = re.findall(size_name, body)
-    if len(names) > MOST_SIZES:
+    written = re.findall(name, body)
+    if len(written) > MOST_SIZES:
         raise NotationError(f"a pattern may have {MOST_SIZES} sizes at most")
-    if len({_decomposed(_decomposed(name).casefold()) for name in names}) < len(names):
+    if len(set(map(names.size_key, written))) < len(written):
         raise NotationError("two sizes have the same name")
-    return [Size(name, index, len(names)) for index, name in enumerate(names)]
+    return [Size(size_name, Grade(index, len(written))) for index, size_name in enumerate(written)]
 
 
-def _row_or_repeat(line, label, body, size):
+def _row_or_repeat(line, label, body, size, spellings):
     numbers = _row_numbers(label)
-    body, count = _cut_count(body, size)
+    body, count = _cut_count(body, size.grade)
     found = _match(f"{REPEAT_LAST} (?:row|{COUNT} rows?) {COUNT} more times?", body)
     if not found:
-        return Row(line, label, numbers, _phrases(body, size), count)
+        return Row(line, label, numbers, _phrases(body, size.grade, spellings), count)
 
     if label:
         raise NotationError("a Repeat can't have a label")
-    repeat = Repeat(line, size.number(found[1] or "1"), size.number(found[2]), count)
+    repeat = Repeat(line, size.grade.number(found[1] or "1"), size.grade.number(found[2]), count)
     if repeat.last == 0:
         raise NotationError("a Repeat has to name at least 1 row")
     if repeat.last > size.rows_so_far:
@@ -208,20 +203,20 @@ def _row_or_repeat(line, label, body, size):
     return repeat
 
 
-def _cut_count(body, size):
+def _cut_count(body, grade):
     """Returns a line without the printed count at its end, and that count or None."""
     rest, bracket, tail = body.rpartition("[")
     found = _match(PRINTED_COUNT, bracket + tail)
     if not found:
         return body, None
-    return rest.strip(), Instruction(bracket + tail, "count", stitches=size.number(found[1]))
+    return rest.strip(), Instruction(bracket + tail, "count", stitches=grade.number(found[1]))
 
 
 def _label(text):
     """Refuses what may be instructions in front of a stray colon, since a label is never knitted."""
     for part in text.split(","):
         word = re.match(r"\W*([^\W\d]*\d*)", part)[1]
-        if _run(word, Size()) or _match("pm|sm|rm|hold|rejoin|turn", word):
+        if _run(word, UNGRADED) or _match("pm|sm|rm|hold|rejoin|turn", word):
             raise NotationError(f'"{text}" can\'t be a label, since "{word}" begins an instruction')
     if re.search(f"(?<!{LETTER}){REPEAT_LAST}(?!{LETTER})", text.lower()):
         raise NotationError(f'"{text}" can\'t be a label, since it has a Repeat in it')
@@ -249,8 +244,8 @@ def _row_numbers(label):
     return range(first, last + 1)
 
 
-def _phrases(body, size):
-    phrases = [phrase for part in _split(body) if (phrase := _phrase(part, size)).times > 0]
+def _phrases(body, grade, spellings):
+    phrases = [phrase for part in _split(body) if (phrase := _phrase(part, grade, spellings)).times > 0]
     if not phrases or phrases[-1].instructions[-1].verb != "turn":
         phrases.append(Phrase([Instruction("end of row", "end")]))
     return phrases
@@ -274,64 +269,64 @@ def _split(text):
     return parts + [text[start:].strip()]
 
 
-def _phrase(text, size):
+def _phrase(text, grade, spellings):
     found = re.fullmatch(rf"\(((?:{GRADES}|[^()])*)\) ?(.*)", text)
     if not found:
-        return Phrase([_instruction(text, size)])
+        return Phrase([_instruction(text, grade, spellings)])
 
-    if (count := _match(TIMES, found[2])) and _exceeds(size.digits(count[1]), MOST_REPEATS):
+    if (count := _match(TIMES, found[2])) and _exceeds(grade.digits(count[1]), MOST_REPEATS):
         raise NotationError(f"brackets may be repeated {MOST_REPEATS:,} times at most")
-    parts, reach = _split(found[1]), _reach(found[2], size)
+    parts, reach = _split(found[1]), _reach(found[2], grade)
     if not reach:
         raise NotationError(f'can\'t tell how often to repeat "{text}"')
-    motif = tuple(_run(part, size) for part in parts)
+    motif = tuple(_run(part, grade) for part in parts)
     if all(motif):
         return Phrase([Instruction(text, "work", motif=motif, reach=reach)])
 
-    instructions = [_instruction(part, size) for part in parts]
+    instructions = [_instruction(part, grade, spellings) for part in parts]
     if reach[0] != "times":
         raise NotationError(f'"{text}" has more than stitches in it, so it needs a number, as in "x 4"')
     return Phrase(instructions, reach[1])
 
 
-def _instruction(text, size):
+def _instruction(text, grade, spellings):
     if not text:
         raise NotationError("an instruction is missing")
     if _match("sm|rm|turn", text):
         return Instruction(text, text.lower())
-    name = rf"(\w[\w{_marks_in(text.lower())}-]*)"
+    name = names.holder_or_marker_form(text.lower())
     if found := _match(f"(pm|rejoin) {name}", text):
-        return Instruction(text, found[1], size.spelling(found[2]))
+        return Instruction(text, found[1], spellings.of(found[2]))
     if found := _match(f"hold {COUNT} on {name}", text):
-        return Instruction(text, "hold", size.spelling(found[2]), reach=("times", size.number(found[1])))
+        return Instruction(text, "hold", spellings.of(found[2]), reach=("times", grade.number(found[1])))
     if found := _match(f"hold {COUNT} more on {name}", text):
-        return Instruction(text, "hold more", size.spelling(found[2]), reach=("times", size.number(found[1])))
-    if (found := _match(f"hold (to .*) on {name}", text)) and (reach := _reach(found[1], size)):
-        return Instruction(text, "hold", size.spelling(found[2]), reach=reach)
-    if run := _run(text, size):
+        return Instruction(text, "hold more", spellings.of(found[2]), reach=("times", grade.number(found[1])))
+    if (found := _match(f"hold (to .*) on {name}", text)) and (reach := _reach(found[1], grade)):
+        return Instruction(text, "hold", spellings.of(found[2]), reach=reach)
+    if run := _run(text, grade):
         return Instruction(text, "work", motif=(run,))
     found = _match("(.*?) ((?:to |x).*)", text)
-    if found and (run := _run(found[1], size)) and (reach := _reach(found[2], size)):
+    if found and (run := _run(found[1], grade)) and (reach := _reach(found[2], grade)):
         return Instruction(text, "work", motif=(run,), reach=reach)
     raise NotationError(f'can\'t read "{text}"')
 
 
-def _run(text, size):
+def _run(text, grade):
     # Only these take a bare number, so that a slip such as "m12" isn't read as m1 twice.
     if found := _match(f"(co|k|p|sl|bo) ?{COUNT}", text):
-        return found[1], size.number(found[2])
+        return found[1], grade.number(found[2])
     if found := _match(f"(co|k|p|sl|bo|yo|m1|kfb|k2tog|p2tog|ssk|k3tog)(?: {TIMES})?", text):
-        return found[1], size.number(found[2] or "1")
+        return found[1], grade.number(found[2] or "1")
     return None
 
 
-def _reach(text, size):
+def _reach(text, grade):
     if found := _match(TIMES, text):
-        return "times", size.number(found[1])
+        return "times", grade.number(found[1])
     if found := _match(f"to (?:end|last {COUNT})", text):
-        return "end", size.number(found[1] or "0")
+        return "end", grade.number(found[1] or "0")
     if found := _match(f"to (?:{COUNT} before )?m", text):
-        return "marker", size.number(found[1] or "0")
+        return "marker", grade.number(found[1] or "0")
     return None
 
 
