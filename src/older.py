@@ -30,7 +30,7 @@ class Reader:
             return None
         row, number, repeat, again, self.latest = following
         again = Again(*again) if again else None
-        return Instruction(row.line, row.label, self.latest.text, number, repeat, again, action_of(self.latest))
+        return Instruction(row.line, row.label.text, self.latest.text, number, repeat, again, action_of(self.latest))
 
 
 class Counter:

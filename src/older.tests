@@ -186,6 +186,17 @@ test "no Repeat or printed count is taken for a label, or for part of one" (numb
   }
 }
 
+test "a label that breaks several rules is refused for the first" {
+  (label, reason) = each(
+    ("k4294967296", "too large a number"),
+    ("k2 rep last [2 sts] size rows", "begins an instruction"),
+    ("rep last [2 sts] size rows", "has a Repeat in it"),
+    ("[2 sts] size rows", "has a printed count in it"),
+    ("size rows", "every size knits every row"),
+  )
+  expect slip_in("Sizes: S (M)\n{label}: k4") is some(slip) and slip.reason.ends_with(reason)
+}
+
 test "a label that only looks like a Repeat or a printed count is read" {
   label = each("Pattern repeat", "Last repeat", "Prep last edge", "Rep lasts", "Row 1 [RS]", "[5]")
   expect actions("{label}: k4") == actions("k4")

@@ -47,18 +47,26 @@ class Phrase(NamedTuple):
     times: int = 1
 
 
+class Label(NamedTuple):
+    text: str
+    numbers: range | tuple  # of the rows that its line stands for: a range, or ONE_ROW
+
+
+ONE_ROW = (None,)  # A row has a number only in a range.
+NO_LABEL = Label("", ONE_ROW)
+
+
 class Row(NamedTuple):
     line: int
-    label: str
-    numbers: range | None  # the rows that it stands for, if its label has a range
+    label: Label
     phrases: list
     count: Instruction | None  # the printed count that ends the line
 
     def rows_added(self):
-        return len(self.numbers or [None])
+        return len(self.label.numbers)
 
     def rows(self, _recent):
-        for number in self.numbers or [None]:
+        for number in self.label.numbers:
             yield self, number, None
 
 
@@ -69,7 +77,7 @@ class Repeat(NamedTuple):
     last: int
     times: int
     count: Instruction | None
-    label = ""
+    label = NO_LABEL
 
     def rows_added(self):
         return self.last * self.times
@@ -128,17 +136,16 @@ def read(text):
         line = " ".join(line.partition("#")[0].split())
         if not line:
             continue
-        label, _, body = line.partition(":") if ":" in line else ("", "", line)
-        body = body.removesuffix(".").strip()
+        heading, _, body = line.partition(":") if ":" in line else ("", "", line)
+        heading, body = heading.strip(), body.removesuffix(".").strip()
+        has_sizes = sizes[0].name is not None
         try:
-            label = _label(label.strip())
-            if label.lower() == "sizes":
-                if sizes[0].name or sizes[0].lines:
+            if heading.lower() == "sizes":
+                if has_sizes or sizes[0].lines:
                     raise NotationError('"Sizes:" can only come once, before any row')
                 sizes = _sizes(body)
-            elif sizes[0].name and re.search(SIZES, label.lower()):
-                raise NotationError(f'"{label}" can\'t be a label, since every size knits every row')
             else:
+                label = _label(heading, has_sizes)
                 for size in sizes:
                     size.add(_row_or_repeat(number, label, body, size, spellings))
         except NotationError as error:
@@ -185,13 +192,12 @@ def _sizes(body):
 
 
 def _row_or_repeat(line, label, body, size, spellings):
-    numbers = _row_numbers(label)
     body, count = _cut_count(body, size.grade)
     found = _match(f"{REPEAT_LAST} (?:row|{COUNT} rows?) {COUNT} more times?", body)
     if not found:
-        return Row(line, label, numbers, _phrases(body, size.grade, spellings), count)
+        return Row(line, label, _phrases(body, size.grade, spellings), count)
 
-    if label:
+    if label.text:
         raise NotationError("a Repeat can't have a label")
     repeat = Repeat(line, size.grade.number(found[1] or "1"), size.grade.number(found[2]), count)
     if repeat.last == 0:
@@ -212,27 +218,33 @@ def _cut_count(body, grade):
     return rest.strip(), Instruction(bracket + tail, "count", stitches=grade.number(found[1]))
 
 
-def _label(text):
-    """Refuses what may be instructions in front of a stray colon, since a label is never knitted."""
+def _label(text, has_sizes):
+    """Reads what's in front of a row's colon, or says why that can't be a label."""
+    if not text:
+        return NO_LABEL
+
+    # A label is never knitted, so a stray colon would hide any instruction, Repeat or printed count in it.
     for part in text.split(","):
         word = re.match(r"\W*([^\W\d]*\d*)", part)[1]
         if _run(word, UNGRADED) or _match("pm|sm|rm|hold|rejoin|turn", word):
             raise NotationError(f'"{text}" can\'t be a label, since "{word}" begins an instruction')
-    if re.search(f"(?<!{LETTER}){REPEAT_LAST}(?!{LETTER})", text.lower()):
+    if _has(f"(?<!{LETTER}){REPEAT_LAST}(?!{LETTER})", text):
         raise NotationError(f'"{text}" can\'t be a label, since it has a Repeat in it')
-    if re.search(PRINTED_COUNT, text.lower()):
+    if _has(PRINTED_COUNT, text):
         raise NotationError(f'"{text}" can\'t be a label, since it has a printed count in it')
-    return text
+
+    if has_sizes and _has(SIZES, text):
+        raise NotationError(f'"{text}" can\'t be a label, since every size knits every row')
+
+    # A label that may mean several rows has to be a range.
+    may_mean_several = _has(rf"{ROWS}|\d{THROUGH}\d", text)
+    return Label(text, _range_in(text) if may_mean_several else ONE_ROW)
 
 
-def _row_numbers(label):
-    """Returns the rows of a label such as "Rows 1-4", or None if it's a label for one row."""
-    words = label.lower()
-    if not re.search(rf"{ROWS}|\d{THROUGH}\d", words):
-        return None
-
+def _range_in(label):
+    """Returns the rows of a label such as "Rows 1-4"."""
     form = 'Write the first and the last, and no other number, as in "Rows 1-4"'
-    found = re.fullmatch(rf"\D*{ROWS} {NUMBER}{THROUGH}{NUMBER}\D*", words)
+    found = _match(rf"\D*{ROWS} {NUMBER}{THROUGH}{NUMBER}\D*", label)
     if not found:
         raise NotationError(f'can\'t tell which rows "{label}" means. {form}')
     first = _number(found[1])
@@ -349,3 +361,7 @@ _compiled = cache(re.compile)
 
 def _match(form, text):
     return _compiled(form).fullmatch(text.lower())
+
+
+def _has(form, text):
+    return _compiled(form).search(text.lower())
