@@ -2,6 +2,7 @@
 from stet import Action, Again, Instruction, Kind, Reach, Run, Spot, Tally, Unreadable
 from stitchcount import counter, reader
 
+KINDS = {kind.value: kind for kind in Kind}
 REACHES = {"times": Reach.times, "end": Reach.before_end, "marker": Reach.before_marker}
 
 
@@ -21,16 +22,16 @@ class Reader:
         return list(self.lines_by_size)
 
     def rewind(self, size):
-        self.instructions = reader.unroll(self.lines_by_size[size])
+        self.steps = reader.unroll(self.lines_by_size[size])
         self.latest = None
 
     def next(self):
-        following = next(self.instructions, None)
-        if following is None:
+        step = next(self.steps, None)
+        if step is None:
             return None
-        row, number, repeat, again, self.latest = following
-        again = Again(*again) if again else None
-        return Instruction(row.line, row.label.text, self.latest.text, number, repeat, again, action_of(self.latest))
+        self.latest = step.instruction
+        again = Again(step.again.line, step.again.time) if step.again else None
+        return Instruction(step.line, step.label, self.latest.text, step.row, step.repeat, again, action_of(self.latest))
 
 
 class Counter:
@@ -56,15 +57,15 @@ class Counter:
 
 
 def action_of(instruction):
-    limit, number = instruction.reach
-    reach = REACHES[limit](number)
     match instruction.verb:
         case "work":
-            return Action.work([Run(Kind(kind), times) for kind, times in instruction.motif], reach)
+            motif = [Run(KINDS[kind], times) for kind, times in instruction.motif]
+            return Action.work(motif, reach_of(instruction))
         case "hold":
-            return Action.hold(instruction.name, reach)
+            return Action.hold(instruction.name, reach_of(instruction))
         case "hold more":
-            return Action.hold_more(instruction.name, number)
+            _, count = instruction.reach
+            return Action.hold_more(instruction.name, count)
         case "rejoin":
             return Action.rejoin(instruction.name)
         case "pm":
@@ -80,3 +81,8 @@ def action_of(instruction):
         case "count":
             return Action.check_count(instruction.stitches)
     raise ValueError(f"the reader gave an unknown verb, {instruction.verb}")
+
+
+def reach_of(instruction):
+    limit, number = instruction.reach
+    return REACHES[limit](number)

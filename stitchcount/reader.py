@@ -47,6 +47,28 @@ class Phrase(NamedTuple):
     times: int = 1
 
 
+class Again(NamedTuple):
+    """The line of a Repeat that's knitting a row again, and which time this is, from 1."""
+
+    line: int
+    time: int
+
+
+class Step:
+    """One following of an instruction, and where that is in the pattern."""
+
+    # One is made for every instruction followed, and a NamedTuple takes longer to make.
+    __slots__ = "instruction", "line", "label", "row", "repeat", "again"
+
+    def __init__(self, instruction, line, label="", row=None, repeat=None, again=None):
+        self.instruction = instruction
+        self.line = line
+        self.label = label  # such as "Row 3", or empty
+        self.row = row  # which row this is, if the label has a range of them
+        self.repeat = repeat  # which time through its brackets this is, if they're repeated
+        self.again = again  # an Again, if a Repeat is knitting the row
+
+
 class Label(NamedTuple):
     text: str
     numbers: range | tuple  # of the rows that its line stands for: a range, or ONE_ROW
@@ -66,8 +88,12 @@ class Row(NamedTuple):
         return len(self.label.numbers)
 
     def rows(self, _recent):
+        """Yields each Row that the line knits, with its number and its Again, as Repeat.rows does."""
         for number in self.label.numbers:
             yield self, number, None
+
+    def count_step(self):
+        return Step(self.count, self.line, self.label.text)
 
 
 class Repeat(NamedTuple):
@@ -77,7 +103,6 @@ class Repeat(NamedTuple):
     last: int
     times: int
     count: Instruction | None
-    label = NO_LABEL
 
     def rows_added(self):
         return self.last * self.times
@@ -85,8 +110,12 @@ class Repeat(NamedTuple):
     def rows(self, recent):
         latest_first = list(islice(reversed(recent), self.last))
         for time in range(1, self.times + 1):
+            again = Again(self.line, time)
             for row, number in reversed(latest_first):
-                yield row, number, (self.line, time)
+                yield row, number, again
+
+    def count_step(self):
+        return Step(self.count, self.line)
 
 
 class Grade:
@@ -154,21 +183,17 @@ def read(text):
 
 
 def unroll(lines):
-    """Yields (row, number, repeat, again, instruction) in knitting order.
-
-    `number` is None outside a range of rows, and `repeat` is None outside repeated brackets.
-    `again` is the line of the Repeat that's knitting the row and which time this is, or None.
-    """
+    """Yields a size's Steps, in knitting order."""
     recent = deque(maxlen=MOST_ROWS)  # A Repeat that knits anything can reach no further back.
     for line in lines:
         for row, number, again in line.rows(recent):
             recent.append((row, number))
-            for phrase in row.phrases:
-                for repeat in range(1, phrase.times + 1):
-                    for instruction in phrase.instructions:
-                        yield row, number, repeat if phrase.times > 1 else None, again, instruction
+            for instructions, times in row.phrases:
+                for repeat in range(1, times + 1):
+                    for instruction in instructions:
+                        yield Step(instruction, row.line, row.label.text, number, repeat if times > 1 else None, again)
         if line.count:
-            yield line, None, None, None, line.count
+            yield line.count_step()
 
 
 def _lines(text):
