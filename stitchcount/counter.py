@@ -116,7 +116,7 @@ class Counter:
                 del self.markers[name]
             else:
                 self.markers[name] -= count
-        self.gaps.hold(holder, count, self.left, self.right)
+        self.gaps.open(holder, count, self.left, self.right)
         self.holders[holder] += count
         self.left -= count
 
@@ -130,7 +130,7 @@ class Counter:
                 self.markers[name] = self.right + distance
                 del self.held_markers[name]
         self._carry_along(holder)
-        self.gaps.rejoin(holder, count, self.left, self.right)
+        self.gaps.close(holder, count, self.left, self.right)
         self.left += count
 
     def _carry_along(self, piece):

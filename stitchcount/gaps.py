@@ -11,90 +11,91 @@ class Gap:
 
 
 class Gaps:
-    """Each needle's gaps, from its knob to its tip. `left` and `right` are always the needles' counts."""
+    """Each needle's gaps, from its knob to its tip. `on_left` and `on_right` are always the needles' counts."""
 
     def __init__(self):
-        self.ahead = []
-        self.behind = []
+        self.left = []
+        self.right = []
 
-    def of(self, holder, left):
+    def of(self, holder, on_left):
         """Returns (distance, stitches) for each of a holder's gaps, in order. One that's behind is 0 away."""
-        behind = [(0, gap.stitches) for gap in self.behind if gap.holder == holder]
-        return behind + [(left - gap.depth, gap.stitches) for gap in reversed(self.ahead) if gap.holder == holder]
+        behind = [(0, gap.stitches) for gap in self.right if gap.holder == holder]
+        return behind + [(on_left - gap.depth, gap.stitches) for gap in reversed(self.left) if gap.holder == holder]
 
     def starts(self, holder, is_forward):
         """Returns how many of a holder's stitches come before each of its gaps, from one end of the row."""
-        row = self.behind + self.ahead[::-1] if is_forward else self.ahead + self.behind[::-1]
+        row = self.right + self.left[::-1] if is_forward else self.left + self.right[::-1]
         gaps = [gap for gap in row if gap.holder == holder]
         return dict(zip(gaps, accumulate((gap.stitches for gap in gaps), initial=0)))
 
-    def work(self, taken, given_before, left, right):
-        while self.ahead and left - self.ahead[-1].depth < taken:
-            gap = self.ahead.pop()
-            gap.depth = right + given_before(left - gap.depth)
-            self._put_behind(gap)
+    def work(self, taken, given_before, on_left, on_right):
+        while self.left and on_left - self.left[-1].depth < taken:
+            gap = self.left.pop()
+            gap.depth = on_right + given_before(on_left - gap.depth)
+            self._put_right(gap)
 
-    def hold(self, holder, count, left, right):
-        end = left - count
-        self._pass(left, right)
-        while left > end:
-            cut = max(end, self.ahead[-1].depth) if self.ahead else end
-            self._put_behind(Gap(holder, left - cut, right))
-            left = cut
-            self._pass(left, right)
+    def open(self, holder, count, on_left, on_right):
+        """Keeps the place of the next `count` stitches. That takes several gaps if older ones lie among them."""
+        end = on_left - count
+        self._pass(on_left, on_right)
+        while on_left > end:
+            cut = max(end, self.left[-1].depth) if self.left else end
+            self._put_right(Gap(holder, on_left - cut, on_right))
+            on_left = cut
+            self._pass(on_left, on_right)
         self.enclose(holder)
 
     def enclose(self, holder):
         """Notes the gaps that lie between two of a holder's, with no stitch of the needles in between."""
-        for gaps in self.ahead, self.behind:
+        for gaps in self.left, self.right:
             for start, end in pairwise(at for at, gap in enumerate(gaps) if gap.holder == holder):
                 if gaps[start].depth == gaps[end].depth:
                     for gap in gaps[start + 1:end]:
                         gap.within.add(holder)
 
     def holders_within(self, holder):
-        return {gap.holder for gap in self.ahead + self.behind if holder in gap.within}
+        return {gap.holder for gap in self.left + self.right if holder in gap.within}
 
-    def gather(self, holder, carried, left, right):
+    def gather(self, holder, carried, on_left, on_right):
         """Brings a holder's gaps, and those within it, to the tips. They leave any piece that isn't carried along."""
-        for gaps, tip in (self.ahead, left), (self.behind, right):
+        for gaps, tip in (self.left, on_left), (self.right, on_right):
             for gap in gaps:
                 if gap.holder == holder or holder in gap.within:
                     gap.depth = tip
                     gap.within &= carried
             gaps.sort(key=lambda gap: gap.depth)
 
-    def rejoin(self, holder, count, left, right):
-        """Other holders' gaps that are between the tips keep their places among the rejoined stitches."""
-        while self.behind and self.behind[-1].depth == right:
-            gap = self.behind.pop()
-            gap.depth = left
-            self.ahead.append(gap)
-        depth = left
-        for gap in self.ahead:
+    def close(self, holder, count, on_left, on_right):
+        """Forgets a rejoined holder. Other holders' gaps between the tips keep their places among its stitches."""
+        while self.right and self.right[-1].depth == on_right:
+            gap = self.right.pop()
+            gap.depth = on_left
+            self.left.append(gap)
+        depth = on_left
+        for gap in self.left:
             if gap.holder == holder:
                 depth += gap.stitches
-            elif gap.depth == left:
+            elif gap.depth == on_left:
                 gap.depth = depth
-        self.ahead = [gap for gap in self.ahead if gap.holder != holder]
-        self.behind = [gap for gap in self.behind if gap.holder != holder]
-        self._pass(left + count, right)
+        self.left = [gap for gap in self.left if gap.holder != holder]
+        self.right = [gap for gap in self.right if gap.holder != holder]
+        self._pass(on_left + count, on_right)
 
-    def turn(self, left, right):
+    def turn(self, on_left, on_right):
         """The needles have already changed hands. Gaps at the tips are passed, unless every stitch is behind them."""
-        self.ahead, self.behind = self.behind, self.ahead
-        if left or not right:
-            self._pass(left, right)
+        self.left, self.right = self.right, self.left
+        if on_left or not on_right:
+            self._pass(on_left, on_right)
 
-    def _pass(self, left, right):
-        while self.ahead and self.ahead[-1].depth == left:
-            gap = self.ahead.pop()
-            gap.depth = right
-            self._put_behind(gap)
+    def _pass(self, on_left, on_right):
+        while self.left and self.left[-1].depth == on_left:
+            gap = self.left.pop()
+            gap.depth = on_right
+            self._put_right(gap)
 
-    def _put_behind(self, gap):
-        last = self.behind[-1] if self.behind else None
+    def _put_right(self, gap):
+        last = self.right[-1] if self.right else None
         if last and last.depth == gap.depth and last.holder == gap.holder and last.within == gap.within:
             last.stitches += gap.stitches
         else:
-            self.behind.append(gap)
+            self.right.append(gap)
