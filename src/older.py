@@ -52,7 +52,7 @@ class Counter:
     def tally(self):
         counts = self.counts
         in_row = {name: Spot.in_row(place) for name, place in counts.markers.items()}
-        held = {name: Spot.on_holder(holder) for name, (holder, _, _) in counts.held_markers.items()}
+        held = {name: Spot.on_holder(marker.holder) for name, marker in counts.held_markers.items()}
         return Tally(counts.left, counts.right, counts.holders, in_row | held)
 
 

@@ -21,13 +21,20 @@ class CountError(Exception):
     """An instruction can't be followed. The counts are as they were before it."""
 
 
+class HeldMarker:
+    def __init__(self, holder, place, was_turned):
+        self.holder = holder
+        self.place = place  # how many of the holder's stitches come before it, from the side that it was held from
+        self.was_turned = was_turned  # which side that was
+
+
 class Counter:
     def __init__(self):
         self.left = 0
         self.right = 0
         self.holders = {}  # name: stitches
         self.markers = {}  # name: stitches before it in the row
-        self.held_markers = {}  # name: (holder, stitches before it there, the side that it's counted from)
+        self.held_markers = {}  # name: HeldMarker
         self.gaps = Gaps()
         self.is_turned = False
         # A number can't say which needle has a marker that's between their tips.
@@ -90,20 +97,14 @@ class Counter:
         if reach[0] != "times":
             self._refuse_bare_needles()
         self.holders[holder] = 0
-        self._move_to_holder(holder, count, [])
+        self._move_to_holder(holder, count, {})
 
     def _hold_more(self, holder, reach):
         count = self._repeats(reach, 1)
         self._require_holder(holder)
         gaps = self.gaps.of(holder, self.left)
-        # A held marker stays with the stitch that's before it, from its own side.
-        for name, (held_on, distance, side) in self.held_markers.items():
-            if held_on == holder:
-                if side == self.is_turned:
-                    distance += _added_before(distance - 1, count, gaps)
-                else:
-                    distance += count - _added_before(self.holders[holder] - distance, count, gaps)
-                self.held_markers[name] = holder, distance, side
+        # Each gap's stitches make room for the new ones that come before that gap.
+        self._keep_markers_with_stitches(holder, gaps, lambda gap: min(gaps[gap], count), added=count)
         self._move_to_holder(holder, count, gaps)
 
     def _move_to_holder(self, holder, count, gaps):
@@ -111,8 +112,8 @@ class Counter:
             self.is_past_marker = self.right in self.markers.values()
         for name, distance in self._markers_ahead().items():
             if distance < count:
-                held_before = sum(stitches for away, stitches in gaps if away < distance)
-                self.held_markers[name] = holder, held_before + distance, self.is_turned
+                held_before = sum(gap.stitches for gap, away in gaps.items() if away < distance)
+                self.held_markers[name] = HeldMarker(holder, held_before + distance, self.is_turned)
                 del self.markers[name]
             else:
                 self.markers[name] -= count
@@ -125,30 +126,38 @@ class Counter:
         count = self.holders.pop(holder)
         for name in self._markers_ahead():
             self.markers[name] += count
-        for name, (held_on, distance, _) in list(self.held_markers.items()):
-            if held_on == holder:
-                self.markers[name] = self.right + distance
+        for name, marker in list(self.held_markers.items()):
+            if marker.holder == holder:
+                self.markers[name] = self.right + marker.place
                 del self.held_markers[name]
         self._carry_along(holder)
         self.gaps.close(holder, count, self.left, self.right)
         self.left += count
 
-    def _carry_along(self, piece):
-        """Moves what was held from within a piece. A held marker stays with the stitch that's before it."""
-        self.gaps.enclose(piece)
-        carried = self.gaps.holders_within(piece)
+    def _carry_along(self, rejoined):
+        """Moves what was held from within the piece on a holder that's being rejoined."""
+        self.gaps.enclose(rejoined)
+        carried = self.gaps.holders_within(rejoined)
         if not carried:
             return
-        homes = {}
-        for name, (holder, distance, side) in self.held_markers.items():
-            if holder in carried:
-                starts = self.gaps.starts(holder, side == self.is_turned)
-                gap = next(gap for gap in reversed(starts) if starts[gap] < distance)
-                homes[name] = gap, distance - starts[gap]
-        self.gaps.gather(piece, carried, self.left, self.right)
-        for name, (gap, distance) in homes.items():
-            holder, _, side = self.held_markers[name]
-            self.held_markers[name] = holder, self.gaps.starts(holder, side == self.is_turned)[gap] + distance, side
+        marked = carried & {marker.holder for marker in self.held_markers.values()}
+        before = {holder: self.gaps.of(holder, self.left) for holder in marked}
+        self.gaps.gather(rejoined, carried, self.left, self.right)
+        for holder, gaps in before.items():
+            self._keep_markers_with_stitches(holder, gaps, partial(_shift, gaps, self.gaps.of(holder, self.left)))
+
+    def _keep_markers_with_stitches(self, holder, gaps, shift, added=0):
+        """Keeps each of a holder's markers with the stitch that's before it, from the marker's own side.
+
+        The holder had these `gaps`, and gains `added` stitches. Those of each gap move `shift(gap)` places along it.
+        """
+        for marker in self.held_markers.values():
+            if marker.holder != holder:
+                continue
+            if marker.was_turned == self.is_turned:
+                marker.place += shift(_gap_with(marker.place - 1, gaps))
+            else:
+                marker.place += added - shift(_gap_with(self.holders[holder] - marker.place, gaps))
 
     def _require_holder(self, holder):
         if holder not in self.holders:
@@ -204,13 +213,27 @@ class Counter:
         return name
 
 
-def _added_before(index, count, gaps):
-    """Returns how many of the next `count` stitches come before a holder's stitch, given the holder's gaps."""
-    for distance, stitches in gaps:
-        if index < stitches:
-            return min(distance, count)
-        index -= stitches
+def _gap_with(index, gaps):
+    """Returns the one of a holder's gaps that its stitch at this index belongs in."""
+    for gap in gaps:
+        if index < gap.stitches:
+            return gap
+        index -= gap.stitches
     raise ValueError("the holder has no such stitch")
+
+
+def _shift(before, after, gap):
+    """Returns how far along their holder a gap's stitches move, when its gaps change from one order to another."""
+    return _start_of(gap, after) - _start_of(gap, before)
+
+
+def _start_of(wanted, gaps):
+    start = 0
+    for gap in gaps:
+        if gap is wanted:
+            return start
+        start += gap.stitches
+    raise ValueError("the holder has no such gap")
 
 
 def _totals(motif):

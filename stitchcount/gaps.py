@@ -1,5 +1,5 @@
 """Counts where held stitches lie in the row, which says where more of them go on a holder."""
-from itertools import accumulate, pairwise
+from itertools import pairwise
 
 
 class Gap:
@@ -18,15 +18,12 @@ class Gaps:
         self.right = []
 
     def of(self, holder, on_left):
-        """Returns (distance, stitches) for each of a holder's gaps, in order. One that's behind is 0 away."""
-        behind = [(0, gap.stitches) for gap in self.right if gap.holder == holder]
-        return behind + [(on_left - gap.depth, gap.stitches) for gap in reversed(self.left) if gap.holder == holder]
-
-    def starts(self, holder, is_forward):
-        """Returns how many of a holder's stitches come before each of its gaps, from one end of the row."""
-        row = self.right + self.left[::-1] if is_forward else self.left + self.right[::-1]
-        gaps = [gap for gap in row if gap.holder == holder]
-        return dict(zip(gaps, accumulate((gap.stitches for gap in gaps), initial=0)))
+        """Maps a holder's gaps, in the row's order, to how many stitches away each is. One that's been passed is 0."""
+        distances = {gap: 0 for gap in self.right if gap.holder == holder}
+        for gap in reversed(self.left):
+            if gap.holder == holder:
+                distances[gap] = on_left - gap.depth
+        return distances
 
     def work(self, taken, given_before, on_left, on_right):
         while self.left and on_left - self.left[-1].depth < taken:
