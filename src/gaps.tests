@@ -1,5 +1,6 @@
 // Moves whole pieces about. Where their held stitches belong is then plain from the cast-on, so
 // this shares no rule with either checker or with the plain knitter.
+import ./by_stitches { numbers }
 import ./one_size
 
 type Third = Int where 0 <= it <= 2
@@ -68,8 +69,7 @@ test "held stitches keep their place in a piece, wherever it's rejoined" (steps:
     // The counts have to agree on where each pair's marker comes back.
     outcome = one_size.check("{text}sl to end, rejoin {neck.name}, turn")
     expect outcome.stop is none
-    came_back = outcome.knitting.right.reversed()
-      .filter_map(item => if item is :stitch(stitch) { stitch.number } else { none })
+    came_back = numbers(outcome.knitting.right.reversed())
     var due = List<Size>()
     for pair in panels.flat_map(panel => panel.pairs) {
       if pair.holder == neck { due.extend([pair.first, pair.first + 1]) }

@@ -1,13 +1,8 @@
+import ./by_stitches { knit, numbers, refusal_of }
 import ./model { Model }
 import ./moves { Few, Move, Name, Opening }
 import ./older { Reader }
 import ./tally { Tally }
-
-fn knit(text: Str) -> Needles {
-  var reader = Reader.open(text), knitting = Needles.new()
-  while reader.next() is some(instruction) { follow(edit knitting, instruction.action) }
-  knitting
-}
 
 fn kinds(items: [Item]) -> Text {
   names = items.map(item => match item {
@@ -62,11 +57,6 @@ test "what a knitter couldn't do is refused" {
   expect knit("co 2\nhold 1 on a, hold 1 on a") fails Refusal.holder_in_use("a")
   expect knit("co 2\nhold 1 on a, rejoin a, rejoin a") fails Refusal.no_holder("a")
   expect knit("co 5\nk3") fails Refusal.unworked(2)
-}
-
-fn refusal_of(edit knitting: Needles, action: Action) -> Refusal? {
-  follow(edit knitting, action) catch Refusal(refusal) { return refusal }
-  none
 }
 
 fn follow_both(edit knitting: Needles, edit plain: Model, action: Action) {
@@ -132,15 +122,11 @@ test "pieces within pieces move as a plain knitter's do" (steps: List<Handling>)
   }
 }
 
-type Shaping = slip(Few) | hold_more(Name, Few) | turn
-
-fn numbers(items: [Item]) -> List<Size> {
-  items.filter_map(item => if item is :stitch(stitch) { stitch.number } else { none })
-}
+type Holding = slip(Few) | hold_more(Name, Few) | turn
 
 // Slipping makes no stitches, so the fabric's order stays that of the cast-on's numbers.
 test "every holder is in the fabric's order, wherever its stitches came from" (
-  steps: List<Shaping>,
+  steps: List<Holding>,
 ) {
   var knitting = knit("co 24\nhold 1 on a, sl9, hold 2 on b, hold 0 on c, sl2, turn")
   for step in steps {

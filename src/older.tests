@@ -4,13 +4,22 @@ import ./moves { Few, Move }
 import ./pattern { Action, Run }
 import ./tally { Spot }
 
-fn instructions(text: Str) -> List<Instruction> {
+// Reads the first size, unless another is named.
+fn instructions(text: Str, size: Text? = none) -> List<Instruction> {
   var reader = Reader.open(text), all = List<Instruction>()
+  if size is not none { reader.rewind(size) }
   while reader.next() is some(instruction) { all.push(instruction) }
   all
 }
 
-fn actions(text: Str) -> List<Action> { instructions(text).map(instruction => instruction.action) }
+fn actions(text: Str, size: Text? = none) -> List<Action> {
+  instructions(text, size).map(instruction => instruction.action)
+}
+
+fn slip_in(text: Str) -> Unreadable? {
+  _ = Reader.open(text) catch e { return e }
+  none
+}
 
 test "stitches are read with how far they go" {
   knit = Run { kind: :k, times: 1 }
@@ -133,12 +142,7 @@ test "a slip of notation is refused, with its line" {
     ("Repeat last row 2 times", `can't read "Repeat last row 2 times"`),
     ("Rep last row 1 more time, k5", `can't read "Rep last row 1 more time"`),
   )
-  _ = Reader.open("co 5\n{row}") catch e {
-    expect e == Unreadable { line: 2, reason }
-    return
-  }
-
-  panic("it was read")
+  expect slip_in("co 5\n{row}") == Unreadable { line: 2, reason }
 }
 
 test "instructions in front of a colon aren't passed over as a label" {
@@ -262,11 +266,6 @@ test "a label that only looks like a range is one row" {
   label =
     each("Arrows", "Browse", "Row 3 (12 sts)", "Row 3 - RS", "Set-up row 1", "Row 2 to the neck")
   expect actions("{label}: k4") == actions("k4")
-}
-
-fn slip_in(text: Str) -> Unreadable? {
-  _ = Reader.open(text) catch e { return e }
-  none
 }
 
 test "brackets and ranges can be read just when they go 10,000 times at most" (
@@ -438,13 +437,6 @@ test "a label can have the word size only if the pattern has no sizes" {
   expect actions("Sizes: S (M)\nOversize, sized up: co 4") == actions("co 4")
 }
 
-fn actions_of_size(text: Str, size: Str) -> List<Action> {
-  var reader = Reader.open(text), all = List<Action>()
-  reader.rewind(size)
-  while reader.next() is some(instruction) { all.push(instruction.action) }
-  all
-}
-
 // Every place where a count can stand.
 const counted_lines: List<Text> = [
   "co N",
@@ -474,7 +466,7 @@ test "any count may be graded, and each size gets its own number" {
   graded = each("2 (0, 3)", "2(0,3)", "02 ( 0 , 003 )")
   for line in counted_lines {
     for (size, number) in [("S", "2"), ("M", "0"), ("L", "3")] {
-      expect actions_of_size("Sizes: S (M, L)\nk1\n{line.replace("N", graded)}", size)
+      expect actions("Sizes: S (M, L)\nk1\n{line.replace("N", graded)}", size)
         == actions("k1\n{line.replace("N", number)}")
     }
   }
@@ -530,12 +522,7 @@ test "each size has its own limits and rows, and the first line that any can't r
 
 test "a missing comma is refused, and its neighbors are quoted" (first: Move, second: Move) {
   text = "{first.text()} {second.text()}"
-  _ = Reader.open("k1, {text}, k1") catch e {
-    expect e.reason.contains("\"{text}\"")
-    return
-  }
-
-  panic("it was read")
+  expect slip_in("k1, {text}, k1") is some(slip) and slip.reason.contains("\"{text}\"")
 }
 
 table Fragment | text: Str {
