@@ -1,8 +1,8 @@
-// These tests call the real Python, in its sandbox.
+// Tests the reader, stitchcount/reader.py. These call the real Python, in its sandbox.
 import unicode
 import ./moves { Few, Move }
-import ./pattern { Action, Run }
-import ./tally { Spot }
+import ./older { Reader, Unreadable }
+import ./pattern { Action, Instruction, Run }
 
 // Reads the first size, unless another is named.
 fn instructions(text: Str, size: Text? = none) -> List<Instruction> {
@@ -20,6 +20,10 @@ fn slip_in(text: Str) -> Unreadable? {
   _ = Reader.open(text) catch e { return e }
   none
 }
+
+fn sizes_in(text: Str) -> List<Text?> { Reader.open(text).sizes() }
+
+// --- Instructions and rows ---
 
 test "stitches are read with how far they go" {
   knit = Run { kind: :k, times: 1 }
@@ -50,23 +54,6 @@ test "the reader knows every kind of stitch" {
   expect actions(kind.name)[0] == :work([Run { kind, times: 1 }], :times(1))
 }
 
-test "markers and holders are named, in either case" {
-  expect actions("pm Side, sm, rm, hold 4 on neck, hold to m on left-arm, rejoin NECK, turn") == [
-    :place_marker("side"),
-    :slip_marker,
-    :remove_marker,
-    :hold("neck", :times(4)),
-    :hold("left-arm", :before_marker(0)),
-    :rejoin("neck"),
-    :turn,
-  ]
-}
-
-test "a holder may be named more" {
-  expect actions("hold 2 on more, Hold 3 More On More")[..2]
-    == [:hold("more", :times(2)), :hold_more("more", 3)]
-}
-
 test "a row ends by itself unless it ends with a turn" {
   expect actions("turn, sm") == [:turn, :slip_marker, :end_row]
   expect actions("(sm, turn) x 1") == [:slip_marker, :turn]
@@ -93,6 +80,13 @@ test "each instruction knows where it came from" {
   }
 }
 
+test "brackets are quoted as written, with or without sizes" {
+  expect instructions("Sizes: S (M)\n(K2(3), SM) x 2")[0].text == "K2(3)"
+  expect instructions("(K2, SM) x 2")[0].text == "K2"
+  expect actions("(K2, SM, PM Side) x 2") == actions("(k2, sm, pm side) x 2")
+  expect slip_in("(Knit 2, SM) x 2")?.reason == `can't read "Knit 2"`
+}
+
 test "any kind of line break ends a row or a comment" {
   line_break = each("\r", "\x0b", "\x0c", "\u{85}", "\u{2028}", "\u{2029}")
   expect actions("co 4  # hem{line_break}k99") == actions("co 4\nk99")
@@ -102,6 +96,24 @@ test "any kind of line break ends a row or a comment" {
 test "a page break doesn't shift the line numbers" {
   expect instructions("# Page 1\n\x0cco 4")[0].line == 2
 }
+
+type Row = List<Move> where not it.is_empty()
+
+fn written(row: Row) -> Text { row.map(move => move.text()).join(", ") }
+
+fn meaning(row: Row) -> List<Action> {
+  row.map(move => move.action()) + if row.last() is some(:turn) { [] } else { [Action.end_row] }
+}
+
+// Both checkers follow the reader, so no comparison of them can show a slip of its own.
+test "a row is read as just the instructions that were written" (row: Row) {
+  for label in ["", "Row 1: ", "3:", "Cast on: ", "Heel turn: ", "Knit row (RS, left front): "] {
+    expect actions(label + written(row)) == meaning(row)
+    expect actions((label + written(row)).upper_ascii()) == meaning(row)
+  }
+}
+
+// --- Slips of notation ---
 
 test "a slip of notation is refused, with its line" {
   (row, reason) = each(
@@ -145,25 +157,43 @@ test "a slip of notation is refused, with its line" {
   expect slip_in("co 5\n{row}") == Unreadable { line: 2, reason }
 }
 
+test "a missing comma is refused, and its neighbors are quoted" (first: Move, second: Move) {
+  text = "{first.text()} {second.text()}"
+  expect slip_in("k1, {text}, k1") is some(slip) and slip.reason.contains("\"{text}\"")
+}
+
+table Fragment | text: Str {
+  knit         | "k"
+  hold         | "hold "
+  on           | " on a"
+  to           | " to "
+  marker       | "m"
+  times        | " x"
+  number       | "2"
+  open         | "("
+  close        | ")"
+  comma        | ","
+  colon        | ":"
+  line_end     | "\n"
+  open_count   | "["
+  close_count  | " sts]"
+  repeat_last  | "rep last "
+  more_times   | " rows 2 more times"
+}
+
+test "no text crashes the reader" (fragments: List<Fragment>, rest: Text) {
+  text = fragments.map(fragment => fragment.text).join("")
+  _ = Reader.open(text) catch _ {}
+  _ = Reader.open(text + rest) catch _ {}
+  _ = Reader.open("Sizes: S (M)\nk1\n{text}") catch _ {}
+  _ = Reader.open("Sizes: S{text}{rest}") catch _ {}
+}
+
+// --- Labels ---
+
 test "instructions in front of a colon aren't passed over as a label" {
   row = each("k9: p4", "k99, Row 2: k4", "k99Row 2: k4", "Row 1, k9: p4", "(k9, p9) x 2 (note: k4")
   expect Reader.open("co 4\n{row}") fails Unreadable { line: 2, .. }
-}
-
-type Row = List<Move> where not it.is_empty()
-
-fn written(row: Row) -> Text { row.map(move => move.text()).join(", ") }
-
-fn meaning(row: Row) -> List<Action> {
-  row.map(move => move.action()) + if row.last() is some(:turn) { [] } else { [Action.end_row] }
-}
-
-// Both checkers follow the reader, so no comparison of them can show a slip of its own.
-test "a row is read as just the instructions that were written" (row: Row) {
-  for label in ["", "Row 1: ", "3:", "Cast on: ", "Heel turn: ", "Knit row (RS, left front): "] {
-    expect actions(label + written(row)) == meaning(row)
-    expect actions((label + written(row)).upper_ascii()) == meaning(row)
-  }
 }
 
 test "no row is taken for a label" (row: Row) {
@@ -190,6 +220,20 @@ test "no Repeat or printed count is taken for a label, or for part of one" (numb
   }
 }
 
+test "a label that only looks like a Repeat or a printed count is read" {
+  label = each("Pattern repeat", "Last repeat", "Prep last edge", "Rep lasts", "Row 1 [RS]", "[5]")
+  expect actions("{label}: k4") == actions("k4")
+}
+
+test "a label can have the word size only if the pattern has no sizes" {
+  for label in ["Size M only", "Row 3 (all SIZES)", "Size2", "One-size hem", "Size"] {
+    expect slip_in("Sizes: S (M)\n{label}: co 4")?.line == 2
+    expect actions("{label}: co 4") == actions("co 4")
+  }
+
+  expect actions("Sizes: S (M)\nOversize, sized up: co 4") == actions("co 4")
+}
+
 test "a label that breaks several rules is refused for the first" {
   (label, reason) = each(
     ("k4294967296", "too large a number"),
@@ -201,10 +245,7 @@ test "a label that breaks several rules is refused for the first" {
   expect slip_in("Sizes: S (M)\n{label}: k4") is some(slip) and slip.reason.ends_with(reason)
 }
 
-test "a label that only looks like a Repeat or a printed count is read" {
-  label = each("Pattern repeat", "Last repeat", "Prep last edge", "Rep lasts", "Row 1 [RS]", "[5]")
-  expect actions("{label}: k4") == actions("k4")
-}
+// --- Ranges of rows ---
 
 const joins: List<Text> = ["-", " - ", " -", "–", " – ", "– ", "to", " to ", " TO ", "\u{a0}to\t"]
 
@@ -290,6 +331,8 @@ test "brackets and ranges can be read just when they go 10,000 times at most" (
   expect slip_in("k2tog x {drawn}, k2 x {drawn}, (yo x {drawn}) x 2, (k2 x {drawn}) x 2") is none
 }
 
+// --- Repeats ---
+
 test "a Repeat may be written in several ways" {
   repeat = each(
     "Repeat last row 1 more time",
@@ -329,12 +372,124 @@ test "a Repeat can reach back 10,000 rows" {
   expect actions("rm\n{rows}Repeat last 10000 rows 1 more time") == actions("rm\n{rows}{rows}")
 }
 
-fn sizes_in(text: Str) -> List<Text?> { Reader.open(text).sizes() }
+// --- Sizes and graded counts ---
 
 test "sizes are named as written, in order" {
   expect sizes_in("co 4") == [none]
   expect sizes_in("# A hat\n\nSizes: S (m, L)\nco 4") == ["S", "m", "L"]
   expect sizes_in("SIZES :2XS(6-9 ,Bébé,K2 ).") == ["2XS", "6-9", "Bébé", "K2"]
+}
+
+test "a pattern may have 2 to 20 sizes" {
+  size_count = each(1..=22)
+  others = List.filled_by(size_count - 1, at => "{at}").join(", ")
+  expect slip_in("Sizes: S ({others})")?.line == if 2 <= size_count <= 20 { none } else { 1 }
+}
+
+test "sizes that are malformed, or have the same name, can't be read" {
+  names =
+    each("", "S", "S, M", "S (M", "S (M,)", "S (M) L", "S (X L)", "S (X_L)", "S (M, s)", "co 4")
+  expect slip_in("Sizes: {names}\nco 4")?.line == 1
+}
+
+test "the sizes come once, before any row" {
+  expect slip_in("{each("co 4", "Sizes: S (M)")}\nsizes: S (M)")
+    == Unreadable { line: 2, reason: `"Sizes:" can only come once, before any row` }
+}
+
+// Every place where a count can stand.
+const counted_lines: List<Text> = [
+  "co N",
+  "kN",
+  "p N",
+  "slN",
+  "bo N",
+  "m1 x N",
+  "k2tog xN",
+  "kN x N",
+  "k to last N",
+  "k to N before m",
+  "hold N on a1",
+  "hold N more on a",
+  "(hold N more on a, k1) x 2",
+  "hold to last N on a",
+  "hold to N before m on a",
+  "(kN, pN) x N",
+  "(yo x N, k1) to last N",
+  "(kN, turn) x N",
+  "(hold N on a, rejoin a) x 2",
+  "k1 [N sts].",
+  "Rep last row N more times [N sts]",
+]
+
+test "any count may be graded, and each size gets its own number" {
+  graded = each("2 (0, 3)", "2(0,3)", "02 ( 0 , 003 )")
+  for line in counted_lines {
+    for (size, number) in [("S", "2"), ("M", "0"), ("L", "3")] {
+      expect actions("Sizes: S (M, L)\nk1\n{line.replace("N", graded)}", size)
+        == actions("k1\n{line.replace("N", number)}")
+    }
+  }
+}
+
+test "a graded count needs sizes, and exactly one number for each" {
+  for line in counted_lines {
+    expect slip_in("k1\n{line.replace("N", "1 (1, 1)")}")
+      == Unreadable { line: 2, reason: `"1 (1, 1)" is graded, but no "Sizes:" came before it` }
+    for graded in [
+      "1 (1)", "1 (1, 1, 1)", "1 (1,)", "1 (1 1)", "1 (1, -)", "(1, 1, 1)", "1 (1, 1)1",
+      "1 (1, 1) (1, 1)", "1 (1, 4294967296)",
+    ] {
+      expect slip_in("Sizes: S (M, L)\nk1\n{line.replace("N", graded)}")?.line == 3
+    }
+  }
+}
+
+test "labels, names and the digits of a stitch aren't graded" {
+  row = each(
+    "Rows 1-2 (4): k1",
+    "pm a1 (2)",
+    "rejoin 1 (2)",
+    "hold 1 on 1 (2)",
+    "m1 (1)",
+    "(m1(1), k1) x 2",
+    "k2 (3)tog",
+    "k2tog (3)",
+  )
+  expect slip_in("Sizes: S (M)\n{row}")?.line == 2
+  expect instructions("Sizes: S (M)\nRow 5 (7, 9): k1")[0].label == "Row 5 (7, 9)"
+}
+
+test "each size has its own limits and rows, and the first line that any can't read is given" {
+  (rows, line) = each(
+    ("(turn) x 10000 (10000)\n(turn) x 1 (10001)", 3),
+    ("k1\nRep last row 10000 (10000) more times\nRep last row 1 (10001) more times", 4),
+    (
+      "k1\nRep last row 1 (0) more time\nRep last 2 (1) rows 0 more times\nRep last 2 rows 0 more times",
+      5,
+    ),
+    ("k1\nRep last 1 (0) rows 1 more time\nRep last 0 (1) rows 1 more time", 3),
+  )
+  expect slip_in("Sizes: S (M)\n{rows}")?.line == line
+}
+
+// --- Names ---
+
+test "markers and holders are named, in either case" {
+  expect actions("pm Side, sm, rm, hold 4 on neck, hold to m on left-arm, rejoin NECK, turn") == [
+    :place_marker("side"),
+    :slip_marker,
+    :remove_marker,
+    :hold("neck", :times(4)),
+    :hold("left-arm", :before_marker(0)),
+    :rejoin("neck"),
+    :turn,
+  ]
+}
+
+test "a holder may be named more" {
+  expect actions("hold 2 on more, Hold 3 More On More")[..2]
+    == [:hold("more", :times(2)), :hold_more("more", 3)]
 }
 
 table Syllable | text: Str {
@@ -409,187 +564,4 @@ test "a name can't begin with an accent, or have a symbol, a joiner or a non-joi
   name = each("\u{301}a", "a\u{301}!", "a=\u{338}", "a€", "a\u{202e}", "a\u{200d}b", "a\u{200c}b")
   line = each("Sizes: S ({name})", "pm {name}", "hold 1 on {name}", "rejoin {name}")
   expect slip_in(line)?.line == 1
-}
-
-test "a pattern may have 2 to 20 sizes" {
-  size_count = each(1..=22)
-  others = List.filled_by(size_count - 1, at => "{at}").join(", ")
-  expect slip_in("Sizes: S ({others})")?.line == if 2 <= size_count <= 20 { none } else { 1 }
-}
-
-test "sizes that are malformed, or have the same name, can't be read" {
-  names =
-    each("", "S", "S, M", "S (M", "S (M,)", "S (M) L", "S (X L)", "S (X_L)", "S (M, s)", "co 4")
-  expect slip_in("Sizes: {names}\nco 4")?.line == 1
-}
-
-test "the sizes come once, before any row" {
-  expect slip_in("{each("co 4", "Sizes: S (M)")}\nsizes: S (M)")
-    == Unreadable { line: 2, reason: `"Sizes:" can only come once, before any row` }
-}
-
-test "a label can have the word size only if the pattern has no sizes" {
-  for label in ["Size M only", "Row 3 (all SIZES)", "Size2", "One-size hem", "Size"] {
-    expect slip_in("Sizes: S (M)\n{label}: co 4")?.line == 2
-    expect actions("{label}: co 4") == actions("co 4")
-  }
-
-  expect actions("Sizes: S (M)\nOversize, sized up: co 4") == actions("co 4")
-}
-
-// Every place where a count can stand.
-const counted_lines: List<Text> = [
-  "co N",
-  "kN",
-  "p N",
-  "slN",
-  "bo N",
-  "m1 x N",
-  "k2tog xN",
-  "kN x N",
-  "k to last N",
-  "k to N before m",
-  "hold N on a1",
-  "hold N more on a",
-  "(hold N more on a, k1) x 2",
-  "hold to last N on a",
-  "hold to N before m on a",
-  "(kN, pN) x N",
-  "(yo x N, k1) to last N",
-  "(kN, turn) x N",
-  "(hold N on a, rejoin a) x 2",
-  "k1 [N sts].",
-  "Rep last row N more times [N sts]",
-]
-
-test "any count may be graded, and each size gets its own number" {
-  graded = each("2 (0, 3)", "2(0,3)", "02 ( 0 , 003 )")
-  for line in counted_lines {
-    for (size, number) in [("S", "2"), ("M", "0"), ("L", "3")] {
-      expect actions("Sizes: S (M, L)\nk1\n{line.replace("N", graded)}", size)
-        == actions("k1\n{line.replace("N", number)}")
-    }
-  }
-}
-
-test "a graded count needs sizes, and exactly one number for each" {
-  for line in counted_lines {
-    expect slip_in("k1\n{line.replace("N", "1 (1, 1)")}")
-      == Unreadable { line: 2, reason: `"1 (1, 1)" is graded, but no "Sizes:" came before it` }
-    for graded in [
-      "1 (1)", "1 (1, 1, 1)", "1 (1,)", "1 (1 1)", "1 (1, -)", "(1, 1, 1)", "1 (1, 1)1",
-      "1 (1, 1) (1, 1)", "1 (1, 4294967296)",
-    ] {
-      expect slip_in("Sizes: S (M, L)\nk1\n{line.replace("N", graded)}")?.line == 3
-    }
-  }
-}
-
-test "labels, names and the digits of a stitch aren't graded" {
-  row = each(
-    "Rows 1-2 (4): k1",
-    "pm a1 (2)",
-    "rejoin 1 (2)",
-    "hold 1 on 1 (2)",
-    "m1 (1)",
-    "(m1(1), k1) x 2",
-    "k2 (3)tog",
-    "k2tog (3)",
-  )
-  expect slip_in("Sizes: S (M)\n{row}")?.line == 2
-  expect instructions("Sizes: S (M)\nRow 5 (7, 9): k1")[0].label == "Row 5 (7, 9)"
-}
-
-test "brackets are quoted as written, with or without sizes" {
-  expect instructions("Sizes: S (M)\n(K2(3), SM) x 2")[0].text == "K2(3)"
-  expect instructions("(K2, SM) x 2")[0].text == "K2"
-  expect actions("(K2, SM, PM Side) x 2") == actions("(k2, sm, pm side) x 2")
-  expect slip_in("(Knit 2, SM) x 2")?.reason == `can't read "Knit 2"`
-}
-
-test "each size has its own limits and rows, and the first line that any can't read is given" {
-  (rows, line) = each(
-    ("(turn) x 10000 (10000)\n(turn) x 1 (10001)", 3),
-    ("k1\nRep last row 10000 (10000) more times\nRep last row 1 (10001) more times", 4),
-    (
-      "k1\nRep last row 1 (0) more time\nRep last 2 (1) rows 0 more times\nRep last 2 rows 0 more times",
-      5,
-    ),
-    ("k1\nRep last 1 (0) rows 1 more time\nRep last 0 (1) rows 1 more time", 3),
-  )
-  expect slip_in("Sizes: S (M)\n{rows}")?.line == line
-}
-
-test "a missing comma is refused, and its neighbors are quoted" (first: Move, second: Move) {
-  text = "{first.text()} {second.text()}"
-  expect slip_in("k1, {text}, k1") is some(slip) and slip.reason.contains("\"{text}\"")
-}
-
-table Fragment | text: Str {
-  knit         | "k"
-  hold         | "hold "
-  on           | " on a"
-  to           | " to "
-  marker       | "m"
-  times        | " x"
-  number       | "2"
-  open         | "("
-  close        | ")"
-  comma        | ","
-  colon        | ":"
-  line_end     | "\n"
-  open_count   | "["
-  close_count  | " sts]"
-  repeat_last  | "rep last "
-  more_times   | " rows 2 more times"
-}
-
-test "no text crashes the reader" (fragments: List<Fragment>, rest: Text) {
-  text = fragments.map(fragment => fragment.text).join("")
-  _ = Reader.open(text) catch _ {}
-  _ = Reader.open(text + rest) catch _ {}
-  _ = Reader.open("Sizes: S (M)\nk1\n{text}") catch _ {}
-  _ = Reader.open("Sizes: S{text}{rest}") catch _ {}
-}
-
-// Returns the counts at the end or at the first refusal, and the reason for that.
-fn count(text: Str) -> (Tally, Text?) {
-  var reader = Reader.open(text), counter = Counter.start()
-  while reader.next() is not none {
-    if counter.follow(reader) is some(reason) { return (counter.tally(), reason) }
-  }
-
-  (counter.tally(), none)
-}
-
-fn spot(text: Str) -> Spot { count(text).0.markers["a"] }
-
-test "it counts the needles and holders through a partial row" {
-  (counts, refusal) = count("co 12\nkfb, hold 3 on neck, k3tog, bo 1, turn")
-  expect refusal is none and counts.left == 3 and counts.right == 4
-  expect counts.holders == Map.of_pairs([("neck", 3)])
-}
-
-test "a marker's number follows increases, decreases, holders and turns" {
-  start = "co 2, pm a, co 4\n"
-  expect spot(start) == :in_row(4)
-  expect spot(start + "k to m, m1, sm, yo x 2, k2tog") == :in_row(3)
-  expect spot(start + "(k2, kfb) x 2") == :in_row(3)
-  expect spot(start + "k1, hold 5 on b") == :on_holder("b")
-  expect spot(start + "k1, hold 5 on b, rejoin b, k5") == :in_row(2)
-}
-
-test "it refuses an instruction that's short of stitches, and keeps its counts" {
-  expect count("co 4\nk2tog x 3") == (count("co 4").0, "needs 6, has 4")
-}
-
-// The counts use no memory for a stitch, so nothing keeps them within a Size, or an Int.
-test "the counts and markers arrive exactly, however large the numbers" (cast: u32, times: u32) {
-  (counts, refusal) =
-    count("co {cast} x {times}, co {cast} x {times}, pm a, turn, co {cast} x {times}")
-  made = i128(cast) * times
-  expect refusal == if made > 0 { "{2 * made} left unworked" } else { none }
-  expect counts.left == 2 * made and counts.right == made
-  expect counts.markers.get("a") == if made > 0 { Spot.in_row(made) } else { none }
-  expect count("co 1, co {cast} x {times}\nhold to end on b").0.holders["b"] == made + 1
 }
