@@ -1,9 +1,8 @@
+import ./compared { checked }
 import ./model { Model }
 import ./moves { Few, Move, Name, Opening }
 import ./one_size { check }
 import ./pattern { Kind }
-import ./sketch
-import ./drawing
 
 fn stopped_at(outcome: Outcome) -> Text {
   stop = outcome.stop else panic("it didn't stop")
@@ -130,33 +129,6 @@ test "the two agree on the markers of holders that have grown" (steps: Shapings)
 
   for holder in Name.all { all.extend([:rejoin(holder), :turn, :rejoin(holder)]) }
   expect_agreement(all)
-}
-
-// Where the check should stop, with the plain knitter in the place of the real one.
-fn expected_outcome(text: Str) -> (Model, Tally, Stop?) {
-  var reader = Reader.open(text), counter = Counter.start(), plain = Model {}
-  while reader.next() is some(instruction) {
-    stop = Stop {
-      instruction,
-      refusal: plain.follow(instruction.action),
-      older_refusal: counter.follow(reader),
-    }
-
-    is_refused = stop.refusal is not none or stop.older_refusal is not none
-    if is_refused or plain.tally() != counter.tally() { return (plain, counter.tally(), stop) }
-  }
-
-  (plain, counter.tally(), none)
-}
-
-// Checks a pattern, and expects the plain knitter's stitches, stop and drawing.
-fn checked(text: Str) -> Outcome {
-  outcome = check(text)
-  (plain, counts, stop) = expected_outcome(text)
-  expect outcome.stop == stop and outcome.counts == counts
-  expect Model.of(outcome.knitting) == plain
-  expect sketch.unpadded(drawing.draw(outcome.knitting, outcome.counts)) == sketch.of(plain, counts)
-  outcome
 }
 
 type ShortList = List<Move> where it.size <= 24
@@ -307,53 +279,4 @@ test "a true printed count changes nothing that follows, and both refuse any oth
       expect Outcome { ..outcome, stop: none } == before
     }
   }
-}
-
-// What holder h has after these rows, as it's drawn. Both checkers then have to agree on its
-// rejoin.
-fn holder_after(rows: Str) -> Text {
-  text = "co 10\nk1, p1, yo, k3tog, m1, k2tog, p2tog, sl1\n{rows}, turn, turn"
-  expect checked("{text}, rejoin h, turn").verdict() == :sound
-  outcome = checked(text)
-  drawing.draw(outcome.knitting, outcome.counts).lines()[2].trim_prefix("Holder h  ")
-}
-
-// The row is drawn as vno^m/%u from the side that these start on.
-test holder_after {
-  "hold 2 on h, sl6\nsl6\nhold 2 more on h"                                  => "|=m/%u=|"
-  "sl6, hold 2 on h\nsl6\nsl4, hold 2 more on h"                             => "|=vno^=|"
-  "hold 2 on h, sl6\nsl4, hold 2 more on h"                                  => "|=u%/m=|"
-  "sl6, hold 2 on h\nhold 2 more on h"                                       => "|=^onv=|"
-  "sl3, hold 2 on h, sl3\nsl2, hold 2 more on h"                             => "|=/m^o=|"
-  "hold 1 on h, sl7\nhold 1 more on h, sl6\nhold 1 more on h"                => "|=v%u=|"
-  "sl3, hold 2 on h, sl3\nbo 1, kfb, sl1, turn, sl1, turn, hold 2 more on h" => "|=/m^o=|"
-  "sl6, hold 2 on h\nyo, sl6\nsl5, hold 2 more on h"                         => "|=vnoo=|"
-  "sl3, hold 2 on h, turn\nyo, sl3\nsl3, hold 1 more on h"                   => "|=^mo=|"
-  "sl3, hold 2 on h, turn, turn, yo, turn, hold 1 more on h"                 => "|=m^o=|"
-  "hold 2 on h, turn\nyo, turn, hold 1 more on h"                            => "|=o%u=|"
-  "sl6, hold 2 on h, m1\nhold 1 more on h"                                   => "|=nvm=|"
-  "hold 2 on g, hold 2 on h, sl4\nsl4\nrejoin g, hold 3 more on h"           => "|=^m/%u=|"
-  "sl6, pm a, sl1, pm b, sl1\nhold 2 on h, sl6\nsl5, hold 1 more on h, turn" => "|=on[b]v=|"
-  "sl5, pm a, sl2, pm b, sl1\nsl8\nsl6, hold 2 on h\nsl6\nsl4, hold 2 more on h" => "|=v[b]no[a]^=|"
-}
-
-// Piece f is rejoined at the row's end, and then the whole row goes on h, which shows its order.
-fn fabric_after(row: Str) -> Text {
-  moved = "{row}, sl to end, rejoin f, sl to end\nsl to end\n"
-  live = check("co 8\n{moved}").counts.left
-  holder_after("{moved}hold {live} more on h")
-}
-
-test fabric_after {
-  // Stitches go with the piece around them, however it was held.
-  "sl1, hold 1 on h, turn, sl1, turn, hold 2 on f"  => "|=/%uvno^m=|"
-  "hold 1 on f, hold 1 on h, hold 1 more on f"      => "|=/%uvno^m=|"
-  "hold 1 on f, hold 1 on h, sl1, hold 1 more on f, turn, bo 1, turn" => "|=m%uvno^=|"
-  "hold 1 on f, hold 1 on h, hold 1 on g, hold 1 more on f, rejoin g" => "|=m%uvno^/=|"
-  // At its edge, or beside stitches that it never took, they stay.
-  "hold 1 on h, hold 2 on f"                        => "|=/%vno^mu=|"
-  "hold 2 on f, hold 1 on h"                        => "|=%uvno^m/=|"
-  "hold 1 on f, hold 1 on h, sl1, hold 1 more on f" => "|=muvno^/%=|"
-  // So do those that have left it along with a smaller piece.
-  "hold 1 on f, hold 1 on g, hold 1 on h, hold 1 more on g, hold 1 more on f, rejoin g" => "|=^uvnom/%=|"
 }

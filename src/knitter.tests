@@ -1,8 +1,8 @@
-import ./by_stitches { knit, numbers, refusal_of }
+import ./by_stitches { knit }
+import ./compared { follow_both }
 import ./model { Model }
-import ./moves { Few, Move, Name, Opening }
+import ./moves { Few, Move, Opening }
 import ./older { Reader }
-import ./tally { Tally }
 
 fn kinds(items: [Item]) -> Text {
   names = items.map(item => match item {
@@ -59,12 +59,6 @@ test "what a knitter couldn't do is refused" {
   expect knit("co 5\nk3") fails Refusal.unworked(2)
 }
 
-fn follow_both(edit knitting: Needles, edit plain: Model, action: Action) {
-  expect refusal_of(edit knitting, action) == plain.follow(action)
-  expect Model.of(knitting) == plain
-  expect Tally.of(knitting) == plain.tally()
-}
-
 // This passes over no kind of instruction, and goes on after a refusal.
 fn compare_with_plain(text: Str) {
   var reader = Reader.open(text)
@@ -82,91 +76,6 @@ test "every stitch, marker and refusal is a plain knitter's" (
   generated: List<Move>,
 ) {
   compare_with_plain(moves.pattern_of(opening, generated))
-}
-
-test "more stitches go on a holder as a plain knitter's do" (
-  opening: Opening,
-  steps: List<(Move, Name, Few)>,
-) {
-  var knitting = knit("{opening.text}, co 20, turn, k8, hold 2 on c, k4, turn")
-  var plain = Model.of(knitting)
-  for (move, holder, count) in steps {
-    follow_both(edit knitting, edit plain, move.action())
-    follow_both(edit knitting, edit plain, :hold_more(holder.name, u32(count)))
-    if plain.row.size > 10_000 { break }
-  }
-}
-
-type Handling = hold(Name, Few) | rejoin(Name) | slip(Few) | bind_off | cast_on | turn
-
-test "pieces within pieces move as a plain knitter's do" (steps: List<Handling>) {
-  for opening in [
-    "sl5, hold 1 on z, hold 2 on a, turn, sl2, turn, hold 4 on b, turn, sl1, turn, hold 2 on c",
-    "sl2, hold 1 on b, sl1, hold 1 on a, sl1, hold 1 more on b, sl2, hold 1 more on a, turn, sl2",
-  ] {
-    var knitting = knit("co 7, pm a, co 7\n{opening}, turn, turn")
-    var plain = Model.of(knitting)
-    for step in steps {
-      // Either the `hold_more` or the `hold` goes ahead.
-      tried: List<Move> = match step {
-        :hold(holder, count) => [:hold_more(holder, count), :hold(holder, count)]
-        :rejoin(holder) => [:rejoin(holder)]
-        :slip(count) => [:stitches(:sl, count)]
-        :bind_off => [:stitches(:bo, 1)]
-        :cast_on => [:stitches(:co, 1)]
-        :turn => [:turn]
-      }
-
-      for move in tried { follow_both(edit knitting, edit plain, move.action()) }
-    }
-  }
-}
-
-type Holding = slip(Few) | hold_more(Name, Few) | turn
-
-// Slipping makes no stitches, so the fabric's order stays that of the cast-on's numbers.
-test "every holder is in the fabric's order, wherever its stitches came from" (
-  steps: List<Holding>,
-) {
-  var knitting = knit("co 24\nhold 1 on a, sl9, hold 2 on b, hold 0 on c, sl2, turn")
-  for step in steps {
-    _ = refusal_of(edit knitting, match step {
-      :slip(count) => Move.stitches(:sl, count).action()
-      :hold_more(holder, count) => :hold_more(holder.name, u32(count))
-      :turn => :turn
-    })
-
-    for holder in Name.all {
-      held = numbers(knitting.held(holder.name) else panic("it's in use"))
-      expect held == if knitting.is_turned { held.sorted() } else { held.sorted().reversed() }
-    }
-  }
-}
-
-type FewMoves = List<Move> where it.size <= 8
-
-test "after any turn, a new stitch lies beside the left needle's next" (
-  generated: FewMoves,
-  count: Few,
-) {
-  var knitting = knit("co 20\nhold 1 on a, k8, hold 2 on b, k4, hold 2 on z, turn")
-  for move in generated {
-    _ = refusal_of(edit knitting, move.action())
-    for kind in [Kind.yo, :m1, :co] {
-      var trial = copy knitting
-      _ = refusal_of(edit trial, :hold_more("z", u32(count)))
-      follow(edit trial, :turn)
-      next = numbers(trial.left).last() else continue
-      follow(edit trial, Move.stitches(kind, 1).action())
-      expect place_of(trial.made - 1, trial) + 1 == place_of(next, trial)
-    }
-  }
-}
-
-fn place_of(stitch: Size, knitting: Needles) -> Size {
-  fabric = Model.of(knitting).fabric
-  fabric.find_where(entry => entry is :stitch(number, _) and number == stitch)
-    else panic("it's in the fabric")
 }
 
 test "a row that grows fivefold each time" {
