@@ -5,6 +5,18 @@ const yoke: [u8] = embed "../patterns/yoke.knit"
 
 fn with_tool(scene: fn()) { scenarios.run(main, autostart: false, files: [], scene) }
 
+fn expect_report(input: Str, exit_code: u8, lines: [Str]) {
+  expect run_command("", input: input)
+    == CommandResult { exit_code, stdout: lines.join("\n") + "\n" }
+}
+
+fn expect_complaint(input: Str, message: Str) {
+  expect run_command("", input: input)
+    == CommandResult { exit_code: 2, stderr: "stitches: {message}\n" }
+}
+
+// --- Files and exit codes ---
+
 test "a sound pattern passes" with scenarios {
   with_tool(() => {
     write_file("vest", vest)
@@ -14,12 +26,12 @@ test "a sound pattern passes" with scenarios {
   })
 }
 
-test "a disagreement exits with 3" with scenarios {
-  with_tool(() => {
-    write_file("yoke", yoke)
-    ran = run_command("yoke")
-    expect ran.exit_code == 3 and ran.stdout.starts_with(`Line 7, Row 5, at "k to m" in repeat 2:`)
-  })
+test "an empty pattern passes" with scenarios {
+  input = "# Nothing is knitted yet.\n\n"
+  with_tool(() => expect_report(input, 0, [
+    "The two checks agree to the end.",
+    "0 stitches made: 0 on the needles, 0 on holders, 0 worked into others, 0 finished off.",
+  ]))
 }
 
 test "a shortage on standard input exits with 1" with scenarios {
@@ -42,15 +54,61 @@ test "a pattern that can't be read exits with 2" with scenarios {
   })
 }
 
-fn expect_report(input: Str, exit_code: u8, lines: [Str]) {
-  expect run_command("", input: input)
-    == CommandResult { exit_code, stdout: lines.join("\n") + "\n" }
+test "a disagreement exits with 3" with scenarios {
+  with_tool(() => {
+    write_file("yoke", yoke)
+    ran = run_command("yoke")
+    expect ran.exit_code == 3 and ran.stdout.starts_with(`Line 7, Row 5, at "k to m" in repeat 2:`)
+  })
 }
 
-fn expect_complaint(input: Str, message: Str) {
-  expect run_command("", input: input)
-    == CommandResult { exit_code: 2, stderr: "stitches: {message}\n" }
+// --- Where the two disagree ---
+
+test "an increase between touching markers parts the two checkers" with scenarios {
+  input = """
+    co 9
+    k3, pm front, k3, pm back, k3
+    p3, sm, hold 3 on sleeve, p3
+    k to m, sm, m1, sm, k to end
+    """
+  with_tool(() => expect_report(input, 3, [
+    `Line 4, at "m1": the two checks disagree.`,
+    "",
+    "By stitches  O=nnn[back]=>  <=m[front]vvv=O",
+    "By counts          O=(3)=>  <=(1)[front][back](3)=O",
+    "Holder sleeve  |=vvv=|",
+    "Key: v k, n p, m m1, [name] marker, (9) nine stitches. The row starts at the right.",
+    "",
+    "               By stitches  By counts",
+    "Left needle    3            3",
+    "Right needle   4            4",
+    "Holder sleeve  3            3",
+    "Marker back    after 4      after 3    <- differs",
+    "Marker front   after 3      after 3",
+  ]))
 }
+
+test "a marker that's rejoined from the other side parts the two checkers" with scenarios {
+  input = """
+    co 3, pm mid, co 1
+    hold to end on front
+    rejoin front, k to end
+    """
+  with_tool(() => expect_report(input, 3, [
+    `Line 3, at "rejoin front": the two checks disagree.`,
+    "",
+    "By stitches  O=u[mid]uuu=>  <==O",
+    "By counts  O=(3)[mid](1)=>  <==O",
+    "Key: u co, [name] marker, (9) nine stitches. The row starts at the right.",
+    "",
+    "              By stitches  By counts",
+    "Left needle   4            4",
+    "Right needle  0            0",
+    "Marker mid    after 3      after 1    <- differs",
+  ]))
+}
+
+// --- Labels and ranges of rows ---
 
 test "every row of a range is knitted" with scenarios {
   with_tool(() => expect_report("co 10\nRows 1-4: k2tog, k to end\nRow 5: k6, k to end\n", 0, [
@@ -104,54 +162,69 @@ test "a label for several rows that isn't a range exits with 2" with scenarios {
   )
 }
 
-test "a forgotten rejoin is refused" with scenarios {
-  input = "co 8\nRow 1: k4, hold 4 on left\nRow 2: bo to end\nRow 3: k to end\n"
+test "a stray colon doesn't hide a Repeat or a printed count" with scenarios {
+  (input, message) = each(
+    (
+      "co 4\nPattern repeat: k4\nRepeat last row 3 more times: k to end\n",
+      `line 3: "Repeat last row 3 more times" can't be a label, since it has a Repeat in it`,
+    ),
+    (
+      "co 4\nRow 1 [RS]: k4\nRow 2 [5 sts]: p4\n",
+      `line 3: "Row 2 [5 sts]" can't be a label, since it has a printed count in it`,
+    ),
+  )
+  with_tool(() => expect_complaint(input, message))
+}
+
+test "a label can begin with Cô only if the accent is joined to its letter" with scenarios {
+  label = "Co\u{302}te\u{301}"
+  message = "line 3: \"{label}\" can't be a label, since \"Co\" begins an instruction"
+  with_tool(() => expect_complaint("co 4\nCôté: k4\n{label}: p4\n", message))
+}
+
+// --- Brackets, Repeats and printed counts ---
+
+test "a stop inside brackets is quoted with its capitals" with scenarios {
+  input = """
+    co 3, pm a, co 3
+    (K to M, SM) x 2
+    """
   with_tool(() => expect_report(input, 1, [
-    `Line 4, Row 3, at "k to end": this can't be knitted.`,
-    "By stitches: there are no stitches on the needles.",
-    "By counts: no stitches.",
+    `Line 2, at "K to M" in repeat 2: this can't be knitted.`,
+    "By stitches: there's no marker on the left needle.",
+    "By counts: no marker ahead.",
     "",
-    "By stitches  O==>  <==O",
-    "By counts    O==>  <==O",
-    "Holder left  |=uuuu=|",
-    "Key: u co, [name] marker, (9) nine stitches. The row starts at the right.",
+    "By stitches  O=uuu=>  <=[a]vvv=O",
+    "By counts    O=(3)=> [a] <=(3)=O",
+    "Key: u co, v k, [name] marker, (9) nine stitches. The row starts at the right.",
     "",
     "              By stitches  By counts",
-    "Left needle   0            0",
-    "Right needle  0            0",
-    "Holder left   4            4",
+    "Left needle   3            3",
+    "Right needle  3            3",
+    "Marker a      after 3      after 3",
   ]))
 }
 
-test "a forgotten cast-on is refused" with scenarios {
-  with_tool(() => expect_report("Row 1: k0, m1, k to end\n", 1, [
-    `Line 1, Row 1, at "m1": this can't be knitted.`,
-    "By stitches: there are no stitches on the needles.",
-    "By counts: no stitches.",
+test "a stop in a Repeat names the row, and then that Repeat's line and time" with scenarios {
+  input = """
+    co 13
+    Rows 1-2: bo 2, k to end [9 sts]
+    Rep last row 1 more time [7 sts]
+    Repeat last 3 rows 2 more times
+    """
+  with_tool(() => expect_report(input, 1, [
+    `Line 2, Rows 1-2, at "bo 2" in row 1 (line 4, time 2): this can't be knitted.`,
+    "By stitches: it needs 2, but the left needle has 1 stitch.",
+    "By counts: needs 2, has 1.",
     "",
-    "By stitches  O==>  <==O",
-    "By counts    O==>  <==O",
-    "Key: [name] marker, (9) nine stitches. The row starts at the right.",
+    "By stitches  O=v=>  <==O",
+    "By counts  O=(1)=>  <==O",
+    "Key: v k, [name] marker, (9) nine stitches. The row starts at the right.",
     "",
     "              By stitches  By counts",
-    "Left needle   0            0",
+    "Left needle   1            1",
     "Right needle  0            0",
   ]))
-}
-
-test "a pattern that would make too many stitches exits with 2" with scenarios {
-  input = "# Hem\nco 10000001\n"
-  with_tool(() => expect_complaint(input, "line 2: a pattern may make 10,000,000 stitches at most"))
-}
-
-test "too many repeats or rows can't be read" with scenarios {
-  with_tool(() => {
-    expect_complaint(
-      "co 4\nk4\n(turn) x 10001\n",
-      "line 3: brackets may be repeated 10,000 times at most",
-    )
-    expect_complaint("co 4\nRows 1-10001: k4\n", "line 2: a range may have 10,000 rows at most")
-  })
 }
 
 test "a wrong printed count exits with 1, and names no row of a range" with scenarios {
@@ -179,54 +252,7 @@ test "a wrong printed count exits with 1, and names no row of a range" with scen
   ]))
 }
 
-test "a stop in a Repeat names the row, and then that Repeat's line and time" with scenarios {
-  input = """
-    co 13
-    Rows 1-2: bo 2, k to end [9 sts]
-    Rep last row 1 more time [7 sts]
-    Repeat last 3 rows 2 more times
-    """
-  with_tool(() => expect_report(input, 1, [
-    `Line 2, Rows 1-2, at "bo 2" in row 1 (line 4, time 2): this can't be knitted.`,
-    "By stitches: it needs 2, but the left needle has 1 stitch.",
-    "By counts: needs 2, has 1.",
-    "",
-    "By stitches  O=v=>  <==O",
-    "By counts  O=(1)=>  <==O",
-    "Key: v k, [name] marker, (9) nine stitches. The row starts at the right.",
-    "",
-    "              By stitches  By counts",
-    "Left needle   1            1",
-    "Right needle  0            0",
-  ]))
-}
-
-test "a Repeat that would make too many stitches gives its line and the row's" with scenarios {
-  with_tool(
-    () => expect_complaint(
-      "co 1\n(k1, co 9999) to end\nRepeat last row 5 more times",
-      "line 2 (line 3, time 1): a pattern may make 10,000,000 stitches at most",
-    )
-  )
-}
-
-test "each size is checked from empty needles, even if an earlier one stopped" with scenarios {
-  rows = "co 3, pm a\nhold 1 on b, {each("k2", "k3")}"
-  with_tool(() => {
-    alone = run_command("", input: "\n{rows}")
-    expect run_command("", input: "Sizes: S (m)\n{rows}")
-      == CommandResult { ..alone, stdout: "Size S\n{alone.stdout}\nSize m\n{alone.stdout}" }
-  })
-}
-
-test "the limit on stitches names the size" with scenarios {
-  with_tool(
-    () => expect_complaint(
-      "Sizes: S (M)\nco 10000001",
-      "line 2: a pattern may make 10,000,000 stitches at most, and size S would make more",
-    )
-  )
-}
+// --- Sizes ---
 
 test "a graded raglan passes in every size" with scenarios {
   input = """
@@ -252,6 +278,15 @@ test "a graded raglan passes in every size" with scenarios {
     "The two checks agree to the end.",
     "10,304 stitches made: 0 on the needles, 124 on holders, 10,022 worked into others, 158 finished off.",
   ]))
+}
+
+test "each size is checked from empty needles, even if an earlier one stopped" with scenarios {
+  rows = "co 3, pm a\nhold 1 on b, {each("k2", "k3")}"
+  with_tool(() => {
+    alone = run_command("", input: "\n{rows}")
+    expect run_command("", input: "Sizes: S (m)\n{rows}")
+      == CommandResult { ..alone, stdout: "Size S\n{alone.stdout}\nSize m\n{alone.stdout}" }
+  })
 }
 
 test "a count that's wrong in one size fails the pattern" with scenarios {
@@ -346,26 +381,133 @@ test "if any size can't be read or passes a limit, none gets a report" with scen
   })
 }
 
-test "a stop inside brackets is quoted with its capitals" with scenarios {
+// --- Names ---
+
+test "names may be in any alphabet, and a size's is printed as written" with scenarios {
   input = """
-    co 3, pm a, co 3
-    (K to M, SM) x 2
+    Sizes: เล็ก (बड\u{93c}ा, Be\u{301}be\u{301})
+    co 6 (8, 10)
+    hold 2 on İç, hold 1 on e\u{301}paule, k1, pm côté, k to end
+    p to m, rm, p1, rejoin épaule, p1, rejoin İç, p2 [6 (8, 10) sts]
+    """
+  with_tool(() => expect_report(input, 0, [
+    "Size เล็ก",
+    "The two checks agree to the end.",
+    "15 stitches made: 6 on the needles, 0 on holders, 9 worked into others, 0 finished off.",
+    "",
+    "Size बड\u{93c}ा",
+    "The two checks agree to the end.",
+    "21 stitches made: 8 on the needles, 0 on holders, 13 worked into others, 0 finished off.",
+    "",
+    "Size Be\u{301}be\u{301}",
+    "The two checks agree to the end.",
+    "27 stitches made: 10 on the needles, 0 on holders, 17 worked into others, 0 finished off.",
+  ]))
+}
+
+test "names that differ by a dotted capital I are two sizes, but one holder" with scenarios {
+  input = """
+    Sizes: İç (iç)
+    co 6 (7)
+    hold 1 on İç, pm CO\u{302}TE\u{301}, rejoin iç, (k1, p1) to end
     """
   with_tool(() => expect_report(input, 1, [
-    `Line 2, at "K to M" in repeat 2: this can't be knitted.`,
+    "Size İç",
+    "The two checks agree to the end.",
+    "12 stitches made: 6 on the needles, 0 on holders, 6 worked into others, 0 finished off.",
+    "",
+    "Size iç",
+    `Line 3, at "(k1, p1) to end": this can't be knitted.`,
+    "By stitches: a repeat of 2 doesn't go evenly into 7 stitches.",
+    "By counts: the repeat leaves 1 over.",
+    "",
+    "By stitches  O=uuuuuuu=>  <=[côté]=O",
+    "By counts        O=(7)=> [côté] <==O",
+    "Key: u co, [name] marker, (9) nine stitches. The row starts at the right.",
+    "",
+    "              By stitches  By counts",
+    "Left needle   7            7",
+    "Right needle  0            0",
+    "Marker côté   after 0      after 0",
+  ]))
+}
+
+// --- Bare needles ---
+
+test "a forgotten cast-on is refused" with scenarios {
+  with_tool(() => expect_report("Row 1: k0, m1, k to end\n", 1, [
+    `Line 1, Row 1, at "m1": this can't be knitted.`,
+    "By stitches: there are no stitches on the needles.",
+    "By counts: no stitches.",
+    "",
+    "By stitches  O==>  <==O",
+    "By counts    O==>  <==O",
+    "Key: [name] marker, (9) nine stitches. The row starts at the right.",
+    "",
+    "              By stitches  By counts",
+    "Left needle   0            0",
+    "Right needle  0            0",
+  ]))
+}
+
+test "a forgotten rejoin is refused" with scenarios {
+  input = "co 8\nRow 1: k4, hold 4 on left\nRow 2: bo to end\nRow 3: k to end\n"
+  with_tool(() => expect_report(input, 1, [
+    `Line 4, Row 3, at "k to end": this can't be knitted.`,
+    "By stitches: there are no stitches on the needles.",
+    "By counts: no stitches.",
+    "",
+    "By stitches  O==>  <==O",
+    "By counts    O==>  <==O",
+    "Holder left  |=uuuu=|",
+    "Key: u co, [name] marker, (9) nine stitches. The row starts at the right.",
+    "",
+    "              By stitches  By counts",
+    "Left needle   0            0",
+    "Right needle  0            0",
+    "Holder left   4            4",
+  ]))
+}
+
+test "a finished piece frees its markers' names, and a held marker stays" with scenarios {
+  input = """
+    Back: co 6, pm mid, co 6
+    Row 1: bo to end
+    Front: co 6, pm mid, co 6
+    Row 1: k2, pm side, k to m, m1, sm, k to end [13 sts]
+    Row 2: bo 4, hold 5 on neck, bo to end
+    turn
+    Band: rejoin neck, k to m, rm, pm side, k3 [5 sts]
+    """
+  with_tool(() => expect_report(input, 0, [
+    "The two checks agree to the end.",
+    "42 stitches made: 5 on the needles, 0 on holders, 17 worked into others, 20 finished off.",
+  ]))
+}
+
+test "a finished piece's marker doesn't stand in for a forgotten one" with scenarios {
+  input = """
+    Back: co 6, pm mid, co 6
+    bo to end
+    Front: co 12
+    k to m, m1, sm, k to end [13 sts]
+    """
+  with_tool(() => expect_report(input, 1, [
+    `Line 4, at "k to m": this can't be knitted.`,
     "By stitches: there's no marker on the left needle.",
     "By counts: no marker ahead.",
     "",
-    "By stitches  O=uuu=>  <=[a]vvv=O",
-    "By counts    O=(3)=> [a] <=(3)=O",
-    "Key: u co, v k, [name] marker, (9) nine stitches. The row starts at the right.",
+    "By stitches  O=uuuuuuuuuuuu=>  <==O",
+    "By counts            O=(12)=>  <==O",
+    "Key: u co, [name] marker, (9) nine stitches. The row starts at the right.",
     "",
     "              By stitches  By counts",
-    "Left needle   3            3",
-    "Right needle  3            3",
-    "Marker a      after 3      after 3",
+    "Left needle   12           12",
+    "Right needle  0            0",
   ]))
 }
+
+// --- Holders that grow ---
 
 test "a graded neck is shaped on one holder" with scenarios {
   input = """
@@ -498,43 +640,7 @@ test "more needs a number" with scenarios {
   with_tool(() => expect_complaint(input, `line 4: can't read "hold to end more on neck"`))
 }
 
-test "a finished piece frees its markers' names, and a held marker stays" with scenarios {
-  input = """
-    Back: co 6, pm mid, co 6
-    Row 1: bo to end
-    Front: co 6, pm mid, co 6
-    Row 1: k2, pm side, k to m, m1, sm, k to end [13 sts]
-    Row 2: bo 4, hold 5 on neck, bo to end
-    turn
-    Band: rejoin neck, k to m, rm, pm side, k3 [5 sts]
-    """
-  with_tool(() => expect_report(input, 0, [
-    "The two checks agree to the end.",
-    "42 stitches made: 5 on the needles, 0 on holders, 17 worked into others, 20 finished off.",
-  ]))
-}
-
-test "a finished piece's marker doesn't stand in for a forgotten one" with scenarios {
-  input = """
-    Back: co 6, pm mid, co 6
-    bo to end
-    Front: co 12
-    k to m, m1, sm, k to end [13 sts]
-    """
-  with_tool(() => expect_report(input, 1, [
-    `Line 4, at "k to m": this can't be knitted.`,
-    "By stitches: there's no marker on the left needle.",
-    "By counts: no marker ahead.",
-    "",
-    "By stitches  O=uuuuuuuuuuuu=>  <==O",
-    "By counts            O=(12)=>  <==O",
-    "Key: u co, [name] marker, (9) nine stitches. The row starts at the right.",
-    "",
-    "              By stitches  By counts",
-    "Left needle   12           12",
-    "Right needle  0            0",
-  ]))
-}
+// --- The fabric's order, which fabric.tests tests further ---
 
 test "a stitch made after a partial row stays with its own shoulder" with scenarios {
   input = """
@@ -611,112 +717,6 @@ test "two necks on one holder change places when their pieces do" with scenarios
   with_tool(() => { expect run_command("", input: input).exit_code == 0 })
 }
 
-test "a stray colon doesn't hide a Repeat or a printed count" with scenarios {
-  (input, message) = each(
-    (
-      "co 4\nPattern repeat: k4\nRepeat last row 3 more times: k to end\n",
-      `line 3: "Repeat last row 3 more times" can't be a label, since it has a Repeat in it`,
-    ),
-    (
-      "co 4\nRow 1 [RS]: k4\nRow 2 [5 sts]: p4\n",
-      `line 3: "Row 2 [5 sts]" can't be a label, since it has a printed count in it`,
-    ),
-  )
-  with_tool(() => expect_complaint(input, message))
-}
-
-test "names may be in any alphabet, and a size's is printed as written" with scenarios {
-  input = """
-    Sizes: เล็ก (बड\u{93c}ा, Be\u{301}be\u{301})
-    co 6 (8, 10)
-    hold 2 on İç, hold 1 on e\u{301}paule, k1, pm côté, k to end
-    p to m, rm, p1, rejoin épaule, p1, rejoin İç, p2 [6 (8, 10) sts]
-    """
-  with_tool(() => expect_report(input, 0, [
-    "Size เล็ก",
-    "The two checks agree to the end.",
-    "15 stitches made: 6 on the needles, 0 on holders, 9 worked into others, 0 finished off.",
-    "",
-    "Size बड\u{93c}ा",
-    "The two checks agree to the end.",
-    "21 stitches made: 8 on the needles, 0 on holders, 13 worked into others, 0 finished off.",
-    "",
-    "Size Be\u{301}be\u{301}",
-    "The two checks agree to the end.",
-    "27 stitches made: 10 on the needles, 0 on holders, 17 worked into others, 0 finished off.",
-  ]))
-}
-
-test "an increase between touching markers parts the two checkers" with scenarios {
-  input = """
-    co 9
-    k3, pm front, k3, pm back, k3
-    p3, sm, hold 3 on sleeve, p3
-    k to m, sm, m1, sm, k to end
-    """
-  with_tool(() => expect_report(input, 3, [
-    `Line 4, at "m1": the two checks disagree.`,
-    "",
-    "By stitches  O=nnn[back]=>  <=m[front]vvv=O",
-    "By counts          O=(3)=>  <=(1)[front][back](3)=O",
-    "Holder sleeve  |=vvv=|",
-    "Key: v k, n p, m m1, [name] marker, (9) nine stitches. The row starts at the right.",
-    "",
-    "               By stitches  By counts",
-    "Left needle    3            3",
-    "Right needle   4            4",
-    "Holder sleeve  3            3",
-    "Marker back    after 4      after 3    <- differs",
-    "Marker front   after 3      after 3",
-  ]))
-}
-
-test "a marker that's rejoined from the other side parts the two checkers" with scenarios {
-  input = """
-    co 3, pm mid, co 1
-    hold to end on front
-    rejoin front, k to end
-    """
-  with_tool(() => expect_report(input, 3, [
-    `Line 3, at "rejoin front": the two checks disagree.`,
-    "",
-    "By stitches  O=u[mid]uuu=>  <==O",
-    "By counts  O=(3)[mid](1)=>  <==O",
-    "Key: u co, [name] marker, (9) nine stitches. The row starts at the right.",
-    "",
-    "              By stitches  By counts",
-    "Left needle   4            4",
-    "Right needle  0            0",
-    "Marker mid    after 3      after 1    <- differs",
-  ]))
-}
-
-test "held stitches between the tips keep their order with those rejoined in the next row"
-    with scenarios {
-  input = """
-    co 6
-    p2, k2, kfb x 2
-    k4, hold 2 on front, hold 2 on edge
-    p4, rejoin front, k2
-    hold 6 more on edge [1 st]
-    """
-  with_tool(() => expect_report(input, 1, [
-    `Line 5, at "[1 st]": the printed count is wrong.`,
-    "By stitches: it says 1, but the needles have 0 stitches.",
-    "By counts: says 1, has 0.",
-    "",
-    "By stitches  O==>  <==O",
-    "By counts    O==>  <==O",
-    "Holder edge  |=vvnnnnnn=|",
-    "Key: v k, n p, [name] marker, (9) nine stitches. The row starts at the right.",
-    "",
-    "              By stitches  By counts",
-    "Left needle   0            0",
-    "Right needle  0            0",
-    "Holder edge   8            8",
-  ]))
-}
-
 test "a piece that's rejoined further along leaves the held stitches at its edges" with scenarios {
   input = """
     co 8
@@ -764,43 +764,63 @@ test "held stitches between the tips keep their order with those rejoined at onc
   ]))
 }
 
-test "names that differ by a dotted capital I are two sizes, but one holder" with scenarios {
+test "held stitches between the tips keep their order with those rejoined in the next row"
+    with scenarios {
   input = """
-    Sizes: İç (iç)
-    co 6 (7)
-    hold 1 on İç, pm CO\u{302}TE\u{301}, rejoin iç, (k1, p1) to end
+    co 6
+    p2, k2, kfb x 2
+    k4, hold 2 on front, hold 2 on edge
+    p4, rejoin front, k2
+    hold 6 more on edge [1 st]
     """
   with_tool(() => expect_report(input, 1, [
-    "Size İç",
-    "The two checks agree to the end.",
-    "12 stitches made: 6 on the needles, 0 on holders, 6 worked into others, 0 finished off.",
+    `Line 5, at "[1 st]": the printed count is wrong.`,
+    "By stitches: it says 1, but the needles have 0 stitches.",
+    "By counts: says 1, has 0.",
     "",
-    "Size iç",
-    `Line 3, at "(k1, p1) to end": this can't be knitted.`,
-    "By stitches: a repeat of 2 doesn't go evenly into 7 stitches.",
-    "By counts: the repeat leaves 1 over.",
-    "",
-    "By stitches  O=uuuuuuu=>  <=[côté]=O",
-    "By counts        O=(7)=> [côté] <==O",
-    "Key: u co, [name] marker, (9) nine stitches. The row starts at the right.",
+    "By stitches  O==>  <==O",
+    "By counts    O==>  <==O",
+    "Holder edge  |=vvnnnnnn=|",
+    "Key: v k, n p, [name] marker, (9) nine stitches. The row starts at the right.",
     "",
     "              By stitches  By counts",
-    "Left needle   7            7",
+    "Left needle   0            0",
     "Right needle  0            0",
-    "Marker côté   after 0      after 0",
+    "Holder edge   8            8",
   ]))
 }
 
-test "a label can begin with Cô only if the accent is joined to its letter" with scenarios {
-  label = "Co\u{302}te\u{301}"
-  message = "line 3: \"{label}\" can't be a label, since \"Co\" begins an instruction"
-  with_tool(() => expect_complaint("co 4\nCôté: k4\n{label}: p4\n", message))
+// --- Limits ---
+
+test "too many repeats or rows can't be read" with scenarios {
+  with_tool(() => {
+    expect_complaint(
+      "co 4\nk4\n(turn) x 10001\n",
+      "line 3: brackets may be repeated 10,000 times at most",
+    )
+    expect_complaint("co 4\nRows 1-10001: k4\n", "line 2: a range may have 10,000 rows at most")
+  })
 }
 
-test "an empty pattern passes" with scenarios {
-  input = "# Nothing is knitted yet.\n\n"
-  with_tool(() => expect_report(input, 0, [
-    "The two checks agree to the end.",
-    "0 stitches made: 0 on the needles, 0 on holders, 0 worked into others, 0 finished off.",
-  ]))
+test "a pattern that would make too many stitches exits with 2" with scenarios {
+  input = "# Hem\nco 10000001\n"
+  with_tool(() => expect_complaint(input, "line 2: a pattern may make 10,000,000 stitches at most"))
+}
+
+test "a Repeat that would make too many stitches gives its line and the row's" with scenarios {
+  with_tool(
+    () => expect_complaint(
+      "co 1\n(k1, co 9999) to end\nRepeat last row 5 more times",
+      "line 2 (line 3, time 1): a pattern may make 10,000,000 stitches at most",
+    )
+  )
+}
+
+test "the limit on stitches names the size" with scenarios {
+  with_tool(
+    () => expect_complaint(
+      "Sizes: S (M)\nco 10000001",
+      "line 2: a pattern may make 10,000,000 stitches at most, and size S would make more",
+    )
+  )
 }
