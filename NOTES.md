@@ -26,7 +26,7 @@
 
 ### Names
 - A name can't begin with an accent. Its letters are those that the build's Python knows, which for 3.11 is Unicode 14.
-- `İç` and `iç` are the same holder or marker, but different sizes.
+- `İç` and `iç` are the same holder or marker, but different sizes. `SS` and `ß` are the other way around.
 - A holder or marker is printed as it was first spelled, in lower case and with its accents joined to their letters.
 
 ### Knitting
